@@ -1,0 +1,58 @@
+fn spelled(text: Str) -> Text { parse(text).notes.map(note => note.key_name()).join(" ") }
+
+test "names are read as a musician would read them" {
+  expect spelled("C") == "C E G"
+  expect spelled("Am7") == "A C E G"
+  expect spelled("F#m7b5") == "F♯ A C E"
+  expect spelled("B♭maj7") == "B♭ D F A"
+  expect spelled("bb") == "B♭ D F"
+  expect spelled("Gm") == "G B♭ D"
+  expect spelled("Cdim7") == "C E♭ G♭ A"
+  expect spelled("E7#9") == "E G♯ B D G"
+  expect spelled("G13") == "G B D F A E"
+  expect spelled("Dsus") == "D G A"
+  expect spelled("A5") == "A E"
+}
+
+test "a slash names the bass, except in 6/9" {
+  expect spelled("D/F#") == "F♯ D A"
+  expect spelled("C/Bb") == "B♭ C E G"
+  expect spelled("C6/9") == "C E G A D"
+  expect spelled("C6/9/E") == "E C G A D"
+}
+
+test "several words are notes, and a repeated note counts once" {
+  expect spelled("C E G") == "C E G"
+  expect spelled(" e, g#,b ") == "E G♯ B"
+  expect spelled("C# Db E Fb") == "C♯ E"
+}
+
+test "the name is set with real sharps and flats" {
+  expect parse("bbm7b5/e").name == "B♭m7♭5/E"
+  expect parse("c,eb,f#").name == "C E♭ F♯"
+}
+
+test "what isn't a chord is refused" {
+  expect parse("H7") fails :unknown("H7")
+  expect parse("C/") fails :unknown("C/")
+  expect parse("C4 E4 G4") fails :unknown("C4")
+  expect parse("C Am") fails :unknown("Am")
+  expect parse("") fails :too_few_notes
+  expect parse("C B#") fails :too_few_notes
+  expect parse("C C# D D# E F F# G G#") fails :too_many_notes
+}
+
+test "no ending names two qualities" {
+  endings = qualities.flat_map(quality => quality.endings)
+  expect Set.of(endings).size == endings.size
+}
+
+test "every name that a seed can choose is read, with all of its notes" {
+  for at, name in all_names() {
+    expect parse(name).notes.size == qualities[at % qualities.size].degrees.words().count()
+  }
+}
+
+test "any text is read or refused" (text: Text, root: Bool) {
+  _ = parse(if root { "Eb" + text } else { text }) catch _ { return }
+}
