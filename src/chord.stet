@@ -18,9 +18,30 @@ pub fn Note.key_name(self) -> Str {
 const sharp_names: List<Text> = ["C", "C♯", "D", "D♯", "E", "F", "F♯", "G", "G♯", "A", "A♯", "B"]
 const flat_names: List<Text> = ["C", "D♭", "D", "E♭", "E", "F", "G♭", "G", "A♭", "A", "B♭", "B"]
 
-// The first note is the bass. No pitch appears twice.
+// The first note is the bass.
 pub type Chord { pub readonly name: Text, pub readonly notes: List<Note> }
   claim 2 <= @notes.size <= 8
+  claim every i in 0..@notes.size {
+    every j in 0..i { @notes[i].pitch() != @notes[j].pitch() }
+  }
+
+// Returns the same chord, with the notes above the bass in a random order.
+pub fn Chord.shuffled(self, edit rng: random.Rng) -> Chord {
+  claim result.notes[0] == @notes[0]
+  claim is_permutation(result.notes, @notes)
+
+  var notes = copy @notes
+  for i in 2..notes.size {
+    invariant notes[0] == @notes[0] and is_permutation(notes, @notes)
+    invariant every j in 0..notes.size {
+      every k in 0..j { notes[j].pitch() != notes[k].pitch() }
+    }
+
+    notes.swap(i, rng.between(1, i))
+  }
+
+  Chord { name: @name, notes }
+}
 
 pub type ChordError = unknown(Text) | too_few_notes | too_many_notes
 

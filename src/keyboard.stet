@@ -1,0 +1,101 @@
+// Shares a chord out over eight keys, and lays out the keyboard around them. As on a Guatemalan
+// marimba, each sharp is in line with its natural, and the bass is at the audience's right.
+import random
+import ./chord { Chord, Pitch }
+import ./measures { key_spacing, marimba_width }
+
+// A key's number counts semitones from C0.
+pub data Key { number: Size }
+
+pub fn Key.pitch(self) -> Pitch { @number % 12 }
+
+pub fn Key.is_sharp(self) -> Bool { @pitch() is 1 | 3 | 6 | 8 | 10 }
+
+// Returns the depth at which a mallet's head rests on the key.
+pub fn Key.strike_depth(self) -> Int {
+  if @is_sharp() { 59 } else { 50 }
+}
+
+// Counts the naturals from C0 to this key's own.
+fn Key.column(self) -> Int {
+  7 * (@number / 12) + [0, 0, 1, 1, 2, 3, 3, 4, 4, 5, 5, 6][@pitch()]
+}
+
+// Returns a name such as B♭3, spelled as the chord spells it. The key has to be in the chord.
+pub fn Key.name_in(self, chord: Chord) -> Text {
+  note = chord.notes.first_where(note => note.pitch() == @pitch()) else panic("it's in the chord")
+  "{note.key_name()}{@number / 12}"
+}
+
+// Returns two keys from each of the four octaves above the bass, which comes first.
+pub fn share_out(chord: Chord, edit rng: random.Rng) -> [Key; 8] {
+  // No two mallets share a key, and the lowest plays the bass.
+  claim every i in 0..8 {
+    every j in 0..i { result[i] != result[j] }
+  }
+
+  claim result[0].pitch() == chord.notes[0].pitch()
+  claim every key in result { key.number >= result[0].number }
+
+  // The keys play all of the chord, and nothing else.
+  claim every note in chord.notes {
+    any key in result { key.pitch() == note.pitch() }
+  }
+
+  claim every key in result {
+    any note in chord.notes { key.pitch() == note.pitch() }
+  }
+
+  order = chord.shuffled(edit rng)
+  keys_in_order(order)
+}
+
+fn keys_in_order(chord: Chord) -> [Key; 8] {
+  claim every i in 0..8 {
+    every j in 0..i { result[i] != result[j] }
+  }
+
+  claim every key in result { key.number >= result[0].number }
+  claim every i in 0..8 {
+    result[i].pitch() == chord.notes[i % chord.notes.size].pitch()
+  }
+
+  claim every i in 0..chord.notes.size { result[i].pitch() == chord.notes[i].pitch() }
+
+  var keys = [Key { number: 0 }; 8]
+  bass = chord.notes[0].pitch()
+  for i in 0..8 {
+    keys[i] = key_above(bass, i / 2, chord.notes[i % chord.notes.size].pitch())
+  }
+
+  keys
+}
+
+// Returns the key for a note, in the given octave counted from the bass.
+fn key_above(bass: Pitch, octave: Size, pitch: Pitch) -> Key {
+  Key { number: 12 * (2 + octave) + pitch + if pitch < bass { 12 } else { 0 } }
+}
+
+// Four octaves can start on a sharp and end on a natural, which takes one more column than 4 × 7.
+const column_count = 29
+
+pub type Keyboard { first_column: Int }
+
+// Returns the keyboard that has these keys in its middle.
+pub fn Keyboard.around(keys: [Key; 8]) -> Keyboard {
+  columns = keys.map(key => key.column())
+  low = columns.min() else panic("there are keys")
+  high = columns.max() else panic("there are keys")
+  Keyboard { first_column: low - (column_count - (high - low + 1)) / 2 }
+}
+
+// Returns every key, from the lowest.
+pub fn Keyboard.keys(self) -> List<Key> {
+  piano = List.filled_by(108, number => Key { number })
+  piano.filter(key => 0 <= key.column() - @first_column < column_count)
+}
+
+// Returns the x of the key's middle.
+pub fn Keyboard.x(self, key: Key) -> Int {
+  marimba_width / 2 + key_spacing * (column_count / 2 - (key.column() - @first_column))
+}

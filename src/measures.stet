@@ -1,0 +1,12 @@
+// The folded model's measures, in millimeters, as the audience sees it: x runs from the marimba's
+// left end to its right, depth from the wall toward the audience, and height up from the table.
+
+pub const marimba_width = 178
+pub const marimba_height = 26
+pub const marimba_back = 40
+pub const marimba_front = 68
+
+pub const key_spacing = 6
+
+// The naturals lie on the players' side of this depth, and the sharps on the audience's.
+pub const row_divide = 54.5
