@@ -3,17 +3,19 @@ fn section(x: Int, depth: Int, height: Int) -> Section {
   Section { left: (x - 2) * mm, right: (x + 2) * mm, depth: depth * mm, height: height * mm }
 }
 
-fn arm(from_x: Int, elbow_height: Int, to_x: Int) -> Arm {
-  elbow = Elbow { depth: 24 * mm, height: elbow_height * mm }
-  Arm(section(from_x, 0, 62), elbow, section(to_x, 48, 26))
+// Makes an arm whose forearm is centered on this height.
+fn arm(from_x: Int, height: Int, to_x: Int) -> Arm {
+  elbow = Joint { depth: 12 * mm, height: (height + 5) * mm }
+  wrist = Joint { depth: 36 * mm, height: (height - 5) * mm }
+  Arm(section(from_x, 0, 62), elbow, wrist, section(to_x, 48, 26))
 }
 
-test "an arm is made of a 7-24-25 triangle and the distance that's left" {
-  raised = arm(10, 55, 70)
-  expect raised.upper_length == 25_000 and raised.fore_length == 37_643
-  expect raised.elbow.left == 31_945
-  expect raised.at(12 * mm).height == 58_500
-  expect raised.bend() > 30.0 and arm(10, 30, 70).bend() < -30.0
+test "an arm's panels are as long as Pythagoras says, and its flat strip is straight" {
+  panels = arm(10, 48, 70).panels
+  expect panels.map(panel => panel.length) == [15_000, 26_000, 20_808]
+  expect panels[0].far.left == 8000 + 60_000 * 15_000 / 61_808
+  expect panels[1].at(24 * mm).height == 48_000
+  expect (panels[0].descent() - 36.87).abs() < 0.01
 }
 
 test "arms may cross at different heights, or run side by side" {
