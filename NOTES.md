@@ -4,6 +4,8 @@
 - Does "its own key" mean that no two mallets share one? We take it so. A chord therefore needs two
   to eight different notes, and they're doubled at the octave until there are eight keys.
 - Is an inversion another chord? We take it so: C, C/E and C/G each get a weave of their own.
+- How different must two weaves be? We take it that their eight folded arms never all have the same
+  shapes. Two chords can still share a pattern of which arm goes over which.
 
 ## Rules that must always hold
 1. The eight mallets rest on eight different keys, which play all of my chord and nothing else.

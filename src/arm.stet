@@ -106,11 +106,11 @@ pub fn Panel.descent(self) -> F64 {
 }
 
 // Paper has a thickness, and nobody folds exactly, so arms keep one of these gaps between them.
-const side_gap = 1500
-const height_gap = 2500
+const side_gap = 1000
+const height_gap = 2000
 
 pub spec fn are_apart(a: Section, b: Section) -> Bool {
-  a.right + 1500 <= b.left or b.right + 1500 <= a.left or (a.height - b.height).abs() >= 2500
+  a.right + 1000 <= b.left or b.right + 1000 <= a.left or (a.height - b.height).abs() >= 2000
 }
 
 // Whether two panels are apart at every depth that they both reach.

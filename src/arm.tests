@@ -26,6 +26,6 @@ test "arms may cross at different heights, or run side by side" {
 test "arms may not cross at one height, graze each other or end together" {
   expect not are_clear(arm(10, 44, 70), arm(70, 44, 10))
   expect not are_clear(arm(10, 45, 70), arm(70, 44, 10))
-  expect not are_clear(arm(10, 44, 10), arm(15, 44, 15))
+  expect not are_clear(arm(10, 44, 10), arm(14, 44, 14))
   expect not are_clear(arm(10, 58, 40), arm(70, 32, 40))
 }

@@ -25,19 +25,28 @@ pub type Chord { pub readonly name: Text, pub readonly notes: List<Note> }
     every j in 0..i { @notes[i].pitch() != @notes[j].pitch() }
   }
 
-// Returns the same chord, with the notes above the bass in a random order.
+// Returns a number for the bass and the set of pitches, whatever the chord is called.
+pub fn Chord.identity(self) -> Int {
+  4096 * @notes[0].pitch() + @notes.sum(note => 1 << note.pitch())
+}
+
+// Returns the same chord, with the notes above the bass in a random order. That order doesn't
+// depend on the one that they were given in.
 pub fn Chord.shuffled(self, edit rng: random.Rng) -> Chord {
   claim result.notes[0] == @notes[0]
   claim is_permutation(result.notes, @notes)
 
   var notes = copy @notes
-  for i in 2..notes.size {
+  var ranks = List.filled_by(12, pitch => pitch)
+  rng.shuffle(edit ranks)
+  for i in 1..notes.size {
     invariant notes[0] == @notes[0] and is_permutation(notes, @notes)
     invariant every j in 0..notes.size {
       every k in 0..j { notes[j].pitch() != notes[k].pitch() }
     }
 
-    notes.swap(i, rng.between(1, i))
+    next = notes[i..].find_min_by(note => ranks[note.pitch()]) else panic("a note is left")
+    notes.swap(i, i + next)
   }
 
   Chord { name: @name, notes }

@@ -82,7 +82,7 @@ const column_count = 29
 pub type Keyboard { first_column: Int }
 
 // Returns the keyboard that has these keys in its middle.
-pub fn Keyboard.around(keys: [Key; 8]) -> Keyboard {
+pub fn Keyboard.around(keys: [Key]) -> Keyboard {
   columns = keys.map(key => key.column())
   low = columns.min() else panic("there are keys")
   high = columns.max() else panic("there are keys")

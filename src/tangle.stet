@@ -1,0 +1,85 @@
+// Picks a pose for each of eight arms, so that none touch and each goes over one arm and under
+// another. The method is simulated annealing.
+import random
+import ./arm { Arm, Panel, are_clear }
+
+// How one arm passes another. Two arms that cross twice can go both over and under.
+pub data Meeting { is_clear: Bool = true, goes_over: Bool = false, goes_under: Bool = false }
+
+pub fn meeting(a: Arm, b: Arm) -> Meeting {
+  var found = Meeting { is_clear: are_clear(a, b) }
+  for p in a.panels {
+    for q in b.panels {
+      is_over = passes_over(p, q) else continue
+      if is_over { found.goes_over = true } else { found.goes_under = true }
+    }
+  }
+
+  found
+}
+
+// Whether `a` is the higher where two panels' middle lines cross, or none if they don't cross.
+fn passes_over(a: Panel, b: Panel) -> Bool? {
+  near = max(a.near.depth, b.near.depth)
+  far = min(a.far.depth, b.far.depth)
+  if near >= far { return none }
+  near_lead = a.at(near).middle() - b.at(near).middle()
+  far_lead = a.at(far).middle() - b.at(far).middle()
+  if (near_lead < 0) == (far_lead < 0) { return none }
+  depth = near + (far - near) * near_lead / (near_lead - far_lead)
+  a.at(depth).height > b.at(depth).height
+}
+
+type Tangle { arms: [Arm; 8], meetings: [[Meeting; 8]; 8] = [[Meeting {}; 8]; 8] }
+
+fn Tangle.put(edit self, i: Int, arm: Arm) {
+  @arms[i] = arm
+  for j in 0..8 {
+    if j == i { continue }
+    found = meeting(arm, @arms[j])
+    @meetings[i][j] = found
+    @meetings[j][i] = Meeting { ..found, goes_over: found.goes_under, goes_under: found.goes_over }
+  }
+}
+
+// Counts the pairs that touch, the arms that go over no other, and those that go under no other.
+fn Tangle.faults(self) -> Int {
+  var count = 0
+  for i, row in @meetings {
+    count += row[..i].count(found => not found.is_clear)
+    if not row.any(found => found.goes_over) { count += 1 }
+    if not row.any(found => found.goes_under) { count += 1 }
+  }
+
+  count
+}
+
+const max_moves = 1000
+
+// The odds of keeping a move that adds one fault, which lets the search out of a dead end.
+const setback_odds = 0.01
+
+// `poses[i]` lists the ways that arm `i` can reach its key.
+pub fn untangle(poses: [List<Arm>], edit rng: random.Rng) -> List<Arm>? {
+  require poses.size == 8
+
+  if poses.any(choices => choices.is_empty()) { return none }
+  var tangle = Tangle { arms: [poses[0][0]; 8] }
+  for i in 0..8 { tangle.put(i, poses[i][rng.below(poses[i].size)]) }
+
+  var faults = tangle.faults()
+  for _ in 0..max_moves {
+    i = rng.below(8)
+    var next = tangle
+    next.put(i, poses[i][rng.below(poses[i].size)])
+    added = next.faults() - faults
+    if added <= 0 or (added == 1 and rng.chance(setback_odds)) {
+      tangle = next
+      faults += added
+    }
+
+    if faults == 0 { return copy tangle.arms[..] }
+  }
+
+  none
+}

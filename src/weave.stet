@@ -1,0 +1,148 @@
+// Decides which arm takes which key, and how each one bends. A random search proposes weaves, and
+// `Weave.of` accepts only one that can be built. The search is seeded by the chord alone.
+import arrays
+import random
+import ./arm { Arm, Joint, Section, are_clear, mm, never_touch }
+import ./chord { Chord }
+import ./keyboard { Key, Keyboard, share_out }
+import ./measures { marimba_height }
+import ./tangle
+import ./players { Player, Shoulder, shoulder_width }
+
+// `keys[i]` is the key that `arms[i]` plays. The arms are in the order of their shoulders.
+pub type Weave {
+  pub readonly players: List<Player>,
+  pub readonly keyboard: Keyboard,
+  pub readonly keys: List<Key>,
+  pub readonly arms: List<Arm>,
+}
+  claim @arms.size == 8 and @keys.size == 8
+  claim every i in 0..8 {
+    every j in 0..i { never_touch(@arms[i], @arms[j]) }
+  }
+
+fn Weave.of(players: [Player], keyboard: Keyboard, keys: [Key], arms: [Arm]) -> Weave? {
+  require arms.size == 8 and keys.size == 8
+
+  for i in 0..8 {
+    for j in 0..i {
+      if not are_clear(arms[i], arms[j]) { return none }
+    }
+  }
+
+  Weave { players, keyboard, keys, arms }
+}
+
+// slow/every_chord.stet shows that every chord finds a weave long before this.
+const max_attempts = 10_000
+
+pub fn for_chord(chord: Chord) -> Weave {
+  var rng = random.new(chord.identity())
+  for _ in 0..max_attempts {
+    if attempt(chord, edit rng) is some(weave) { return weave }
+  }
+
+  panic("every chord has a weave")
+}
+
+fn attempt(chord: Chord, edit rng: random.Rng) -> Weave? {
+  band = players.band(edit rng)
+  shoulders = players.shoulders(band)
+  var keys = copy share_out(chord, edit rng)[..]
+  keyboard = Keyboard.around(keys)
+  if not deal(edit keys, shoulders, keyboard, edit rng) { return none }
+
+  choices = List.filled_by(8, i => poses(shoulders[i], keyboard, keys[i]))
+  Weave.of(band, keyboard, keys, try tangle.untangle(choices, edit rng))
+}
+
+// A longer reach to the side would slant a strip so much that it got too thin.
+const max_sideways = 82
+const max_deals = 10_000
+
+// Shuffles the keys until each is in its arm's reach, and each arm has at least two others to
+// cross.
+fn deal(
+  edit keys: List<Key>,
+  shoulders: [Shoulder],
+  keyboard: Keyboard,
+  edit rng: random.Rng,
+) -> Bool {
+  claim is_permutation(keys, old keys)
+
+  for _ in 0..max_deals {
+    rng.shuffle(edit keys)
+    var x = [0; 8]
+    for i, key in keys { x[i] = keyboard.x(key) }
+    if every i in 0..8 {
+      (x[i] - shoulders[i].x).abs() <= max_sideways and swaps(x, i) >= 2
+    } {
+      return true
+    }
+  }
+
+  false
+}
+
+// Counts the arms that start on one side of arm `i` and end on its other side.
+fn swaps(ends: [Int], i: Int) -> Int {
+  ends[..i].count(x => x > ends[i]) + ends[i + 1..].count(x => x < ends[i])
+}
+
+// A mallet's stick meets its round head at a crease that's this far behind the head's center.
+pub const head_offset = 1900
+const stick_width = 3600
+
+// The sheet has room for this much between a strip's end creases.
+const max_strip_length = 106 * mm
+const min_panel_depth = 9 * mm
+const min_fold_degrees = 20
+
+// Returns the ways that an arm can reach a key. Each panel falls at a multiple of ten degrees, so
+// the angles that are printed on the marks are round and exact.
+fn poses(shoulder: Shoulder, keyboard: Keyboard, key: Key) -> List<Arm> {
+  start = crease(shoulder.x * mm, shoulder_width * mm, 0, shoulder.height * mm)
+  depth = key.strike_depth() * mm - head_offset
+  end = crease(keyboard.x(key) * mm, stick_width, depth, marimba_height * mm)
+
+  var arms = List<Arm>()
+  for upper in 0..=60 by 10 {
+    for fore in -20..=60 by 10 {
+      for stick in 20..=60 by 10 {
+        if min((fore - upper).abs(), (stick - fore).abs()) < min_fold_degrees { continue }
+        for elbow_depth in 10..=25 by 3 {
+          if pose(start, end, elbow_depth * mm, [upper, fore, stick]) is some(arm) {
+            arms.push(arm)
+          }
+        }
+      }
+    }
+  }
+
+  arms
+}
+
+// The wrist goes where the forearm's line from the elbow meets the stick's line from the mallet.
+fn pose(start: Section, end: Section, elbow_depth: Int, descents: [Int; 3]) -> Arm? {
+  [upper, fore, stick] = arrays.map(descents, degrees => F64(degrees).to_radians().tan())
+  elbow_height = F64(start.height) - upper * F64(elbow_depth)
+  shortfall = elbow_height - fore * F64(end.depth - elbow_depth) - F64(end.height)
+  stick_depth = shortfall / (stick - fore)
+  wrist_depth = end.depth - microns(stick_depth)
+  if min(wrist_depth - elbow_depth, end.depth - wrist_depth) < min_panel_depth { return none }
+
+  // An arm stays above the keys, so it touches the marimba only with its mallet.
+  elbow = Joint { depth: elbow_depth, height: microns(elbow_height) }
+  wrist = Joint { depth: wrist_depth, height: end.height + microns(stick * stick_depth) }
+  if min(elbow.height, wrist.height) < end.height + 3 * mm { return none }
+
+  arm = Arm(start, elbow, wrist, end)
+  sideways = end.middle() - start.middle()
+  if arm.length().pow(2) + sideways.pow(2) <= max_strip_length.pow(2) { arm } else { none }
+}
+
+fn microns(length: F64) -> Int { length.round().to_int() else panic("the length is finite") }
+
+fn crease(x: Int, width: Int, depth: Int, height: Int) -> Section {
+  Section { left: x - width / 2, right: x + width / 2, depth, height }
+}

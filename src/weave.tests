@@ -1,0 +1,37 @@
+import ./chord as chords
+
+// Two neighboring notes crowd the mallets together, so they're the hardest to weave.
+const samples: List<Text> = ["C", "Am7", "Absus2", "D/F#", "G5", "C C#", "E F", "C D E F G A B Eb"]
+
+test "each arm runs from its own shoulder to its own key" {
+  held = chords.parse(each(samples))
+  weave = for_chord(held)
+  shoulders = players.shoulders(weave.players)
+  expect Set.of(weave.keys).size == 8
+  expect Set.of(weave.keys.map(key => key.pitch())) == Set.of(held.notes.map(note => note.pitch()))
+  for i, arm in weave.arms {
+    expect arm.shoulder().middle() == shoulders[i].x * 1000
+    expect arm.mallet().middle() == weave.keyboard.x(weave.keys[i]) * 1000
+  }
+}
+
+test "each arm goes over one arm and under another" {
+  arms = for_chord(chords.parse(each(samples))).arms
+  for a in arms {
+    expect arms.any(b => tangle.meeting(a, b).goes_over)
+    expect arms.any(b => tangle.meeting(a, b).goes_under)
+  }
+}
+
+test "a weave depends on the notes and the bass, and not on the name" {
+  arms = for_chord(chords.parse("C6")).arms
+  expect for_chord(chords.parse("c a g e")).arms == arms
+  expect for_chord(chords.parse("Am7")).arms != arms
+}
+
+test "arms that touch are refused" {
+  weave = for_chord(chords.parse("C"))
+  var arms = copy weave.arms
+  arms[0] = arms[7]
+  expect Weave.of(weave.players, weave.keyboard, weave.keys, arms) is none
+}
