@@ -2,6 +2,7 @@ import cli
 import io
 import system
 import ./chord { Chord }
+import ./sheet { sheet }
 
 // Makes a cut-and-fold paper marimba whose players hold a chord. With no chord, it chooses one.
 data Options {
@@ -28,8 +29,8 @@ fn main() -> u8 {
     return io.report(2, "marimba: {system.unquoted_line(e.message())}")
   }
 
-  names = held.notes.map(note => note.key_name()).join(" ")
-  io.save_or_print(options.out?.path(), add => add("{held.name}: {names}\n")) catch e {
+  picture = sheet(held)
+  io.save_or_print(options.out?.path(), add => add(picture)) catch e {
     return io.report(1, "marimba: {e}")
   }
 

@@ -7,10 +7,11 @@ fn refusal(message: Str) -> CommandResult {
   CommandResult { exit_code: 2, stderr: "marimba: {message}\n" }
 }
 
-test "a chord is printed, or saved with --out" with scenarios {
+test "a sheet is printed, or saved with --out" with scenarios {
   with_tool(() => {
     printed = run_command("Am7")
-    expect printed.exit_code == 0 and printed.stdout.contains("A C E G")
+    expect printed.exit_code == 0 and printed.stdout.starts_with("<svg ")
+    expect printed.stdout.contains("<title>The Players Who Stayed Late: Am7</title>")
     expect run_command("Am7 --out sheet.svg") == CommandResult {}
     expect read_file("sheet.svg") == printed.stdout
   })

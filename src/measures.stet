@@ -10,3 +10,8 @@ pub const key_spacing = 6
 
 // The naturals lie on the players' side of this depth, and the sharps on the audience's.
 pub const row_divide = 54.5
+
+pub const wall_height = 88
+
+// The wall is wider than the marimba by this much at each end.
+pub const wall_overhang = 6

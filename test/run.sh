@@ -5,7 +5,7 @@ set -eu
 "$PROGRAM" Am7 > printed
 "$PROGRAM" Am7 --out saved
 cmp printed saved
-grep -q 'A C E G' saved
+grep -q 'Stayed Late: Am7' saved
 
 code=0
 "$PROGRAM" H7 2> error || code=$?

@@ -1,0 +1,64 @@
+// A piece of paper to cut out, with its marks. Its x runs right and its y down, seen from the
+// printed side. Every joint is made the same way: the back of a tab goes on a printed place.
+import markup
+import ./plane { Point, Polygon, center }
+import ./svg { Ink, coordinates }
+
+// A mountain fold brings the crease toward you, and a valley fold takes it away.
+pub table Direction | dashes: Str {
+  mountain          | "1.6 0.5 0.3 0.5"
+  valley            | "0.5 0.5"
+}
+
+pub data Fold { from: Point, to: Point, direction: Direction }
+
+// A tab or its place. The two have the same label, and list their corners in the same order.
+pub data Patch { label: Text, shape: Polygon, ink: Ink }
+
+pub data Piece {
+  name: Text,
+  outline: Polygon,
+  holes: List<Polygon> = [],
+  folds: List<Fold> = [],
+  tabs: List<Patch> = [],
+  places: List<Patch> = [],
+  artwork: Html,
+}
+
+// Returns a tab on the fold from `from` to `to`, which sticks out by `out`. Its corners are cut
+// off.
+pub fn flap(from: Point, to: Point, out: Point) -> Polygon {
+  taper = (to - from).normalize_or_zero() * 1.0
+  [from, from + out + taper, to + out - taper, to]
+}
+
+pub fn Piece.draw(self) -> Html {
+  var marks = copy @artwork
+  for place in @places { marks.add(place.draw_place()) }
+  for tab in @tabs { marks.add(tab.draw_tab()) }
+  for fold in @folds { marks.add(fold.draw()) }
+  for hole in @holes { marks.add(cut(hole, "#ffffff")) }
+  marks.add(cut(@outline, "none"))
+  marks
+}
+
+fn cut(outline: [Point], fill: Str) -> Html {
+  "<polygon class='cut' points='{coordinates(outline)}' fill='{fill}' stroke='{Ink.black.hex}' stroke-width='0.2'/>\n"
+}
+
+fn Fold.draw(self) -> Html {
+  "<polyline class='{@direction.name}' points='{coordinates([@from, @to])}' stroke='{Ink.black.hex}' stroke-width='0.25' stroke-dasharray='{@direction.dashes}'/>\n"
+}
+
+const label_size = 2.3
+
+pub fn Patch.draw_tab(self) -> Html {
+  "<polygon class='tab' points='{coordinates(@shape)}' fill='{@ink.hex}'/>\n{@draw_label()}"
+}
+
+// A place is white, with a rim in its tab's color.
+fn Patch.draw_place(self) -> Html {
+  "<polygon class='place' points='{coordinates(@shape)}' fill='#ffffff' stroke='{@ink.hex}' stroke-width='0.4'/>\n{@draw_label()}"
+}
+
+fn Patch.draw_label(self) -> Html { svg.label(@label, center(@shape), label_size) }

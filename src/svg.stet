@@ -1,0 +1,43 @@
+// The inks, and the few SVG elements that everything is drawn with. Each element has a line to
+// itself.
+import markup
+import ./plane { Point }
+
+pub table Ink | hex: Str {
+  black       | "#1c1230"
+  white       | "#ffffff"
+  cream       | "#fff4d6"
+  indigo      | "#35246b"
+  violet      | "#4a358c"
+  pink        | "#f0338d"
+  yellow      | "#ffd21f"
+  turquoise   | "#14c4c0"
+}
+
+pub fn number(x: F64) -> Text { x.to_fixed(3).without_trailing_zeros() }
+
+pub fn coordinates(points: [Point]) -> Text {
+  points.map(p => "{number(p.x)},{number(p.y)}").join(" ")
+}
+
+pub fn filled(polygon: [Point], ink: Ink) -> Html {
+  "<polygon points='{coordinates(polygon)}' fill='{ink.hex}'/>\n"
+}
+
+// The text is centered on `at`, and turned clockwise about it.
+pub fn label(text: Str, at: Point, size: F64, ink: Ink = :black, degrees: F64 = 0.0) -> Html {
+  place = "translate({coordinates([at])}) rotate({number(degrees)})"
+  "<text transform='{place}' y='{number(0.35 * size)}' font-size='{number(size)}' font-weight='bold' text-anchor='middle' fill='{ink.hex}'>{text}</text>\n"
+}
+
+// The body's units are millimeters.
+pub fn document(title: Str, width: Int, height: Int, body: Html) -> Text {
+  page: Html = """
+    <svg xmlns='http://www.w3.org/2000/svg' width='{width}mm' height='{height}mm'
+      viewBox='0 0 {width} {height}' font-family='Helvetica, Arial, sans-serif' stroke-linejoin='round'>
+    <title>{title}</title>
+    {body}</svg>
+
+    """
+  page.xml()
+}
