@@ -1,6 +1,8 @@
 // Lays the pieces out on one sheet of A4.
 import markup
 import ./chord { Chord }
+import ./ends { End }
+import ./marimba { marimba }
 import ./piece { Piece }
 import ./plane { Point, bounds, point, rectangle }
 import ./svg
@@ -15,6 +17,9 @@ pub fn sheet(chord: Chord) -> Text {
   woven = weave.for_chord(chord)
   var body = svg.filled(rectangle(0.0, 0.0, F64(width), F64(height)), :white)
   body.add(placed(wall(woven.players), point(10.0, 28.0)))
+  body.add(placed(marimba(woven.keyboard), point(11.0, 119.0)))
+  body.add(placed(End.left.panel(), point(128.0, 180.0)))
+  body.add(placed(End.right.panel(), point(128.0, 231.0)))
   svg.document("{title}: {chord.name}", width, height, body)
 }
 

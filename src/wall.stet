@@ -1,5 +1,6 @@
 // The wall that the players are cut out of. Its x is the model's, and its y is minus the height.
 import markup
+import ./ends { End }
 import ./measures { marimba_width, wall_height, wall_overhang }
 import ./patterns { Band }
 import ./piece { Piece }
@@ -16,6 +17,7 @@ pub fn wall(players: [Player]) -> Piece {
     name: "wall",
     outline: rectangle(left, top, right, 0.0),
     holes: players.map(player => player.silhouette().map(p => point(p.x, -p.y))),
+    places: End.all.map(end => end.wall_place()),
     artwork: artwork(),
   }
 }
