@@ -9,6 +9,7 @@ import ./measures {
 import ./patterns { Band }
 import ./piece { Fold, Piece, flap }
 import ./plane { Polygon, diamond, point, points, rectangle }
+import ./strips { Strip }
 import ./svg { Ink, filled }
 
 const width = F64(marimba_width)
@@ -20,7 +21,7 @@ const lip_height = 4.0
 const rail_bottom = front + 5.0
 const leg_width = 7.0
 
-pub fn marimba(keyboard: Keyboard) -> Piece {
+pub fn marimba(keyboard: Keyboard, strips: [Strip]) -> Piece {
   left_tabs = End.left.marimba_tabs()
   right_tabs = End.right.marimba_tabs()
   tabs = [left_tabs[0], left_tabs[1], right_tabs[0], right_tabs[1]]
@@ -35,11 +36,13 @@ pub fn marimba(keyboard: Keyboard) -> Piece {
     folds.push(Fold { from: point(0.0, y), to: point(width, y), direction: :mountain })
   }
 
+  places = strips.map(strip => strip.key_place())
   Piece {
     name: "marimba",
     outline,
     folds,
     tabs,
+    places,
     artwork: "{top_artwork(keyboard)}{front_artwork()}",
   }
 }

@@ -5,12 +5,19 @@ import ./plane { Point, Polygon, center }
 import ./svg { Ink, coordinates }
 
 // A mountain fold brings the crease toward you, and a valley fold takes it away.
-pub table Direction | dashes: Str {
-  mountain          | "1.6 0.5 0.3 0.5"
-  valley            | "0.5 0.5"
+pub table Direction | dashes: Str       | sign: Str {
+  mountain          | "1.6 0.5 0.3 0.5" | "▲"
+  valley            | "0.5 0.5"         | "▼"
 }
 
-pub data Fold { from: Point, to: Point, direction: Direction }
+// `degrees` is how far the paper turns from flat. It's printed at `note_at`, if there is one.
+pub data Fold {
+  from: Point,
+  to: Point,
+  direction: Direction,
+  degrees: F64 = 90.0,
+  note_at: Point? = none,
+}
 
 // A tab or its place. The two have the same label, and list their corners in the same order.
 pub data Patch { label: Text, shape: Polygon, ink: Ink }
@@ -23,6 +30,7 @@ pub data Piece {
   tabs: List<Patch> = [],
   places: List<Patch> = [],
   artwork: Html,
+  slant: F64 = 0.0,  // The line at this angle to the x axis is level on the sheet.
 }
 
 // Returns a tab on the fold from `from` to `to`, which sticks out by `out`. Its corners are cut
@@ -36,7 +44,14 @@ pub fn Piece.draw(self) -> Html {
   var marks = copy @artwork
   for place in @places { marks.add(place.draw_place()) }
   for tab in @tabs { marks.add(tab.draw_tab()) }
-  for fold in @folds { marks.add(fold.draw()) }
+  for fold in @folds {
+    marks.add(fold.draw())
+    at = fold.note_at else continue
+    marks.add(
+      svg.label("{fold.direction.sign}{fold.degrees.to_fixed(0)}°", at, 2.0, degrees: @slant)
+    )
+  }
+
   for hole in @holes { marks.add(cut(hole, "#ffffff")) }
   marks.add(cut(@outline, "none"))
   marks
@@ -56,9 +71,9 @@ pub fn Patch.draw_tab(self) -> Html {
   "<polygon class='tab' points='{coordinates(@shape)}' fill='{@ink.hex}'/>\n{@draw_label()}"
 }
 
-// A place is white, with a rim in its tab's color.
+// A place is gray, since white would look like waste to cut away. Its rim has its tab's color.
 fn Patch.draw_place(self) -> Html {
-  "<polygon class='place' points='{coordinates(@shape)}' fill='#ffffff' stroke='{@ink.hex}' stroke-width='0.4'/>\n{@draw_label()}"
+  "<polygon class='place' points='{coordinates(@shape)}' fill='{Ink.gray.hex}' stroke='{@ink.hex}' stroke-width='0.4'/>\n{@draw_label()}"
 }
 
 fn Patch.draw_label(self) -> Html { svg.label(@label, center(@shape), label_size) }

@@ -4,7 +4,8 @@ import ./chord { Chord }
 import ./ends { End }
 import ./marimba { marimba }
 import ./piece { Piece }
-import ./plane { Point, bounds, point, rectangle }
+import ./plane { Point, bounds, heading, point, rectangle }
+import ./strips { strips }
 import ./svg
 import ./wall { wall }
 import ./weave
@@ -15,17 +16,22 @@ const height = 297
 
 pub fn sheet(chord: Chord) -> Text {
   woven = weave.for_chord(chord)
+  arms = strips(woven, chord)
   var body = svg.filled(rectangle(0.0, 0.0, F64(width), F64(height)), :white)
-  body.add(placed(wall(woven.players), point(10.0, 28.0)))
-  body.add(placed(marimba(woven.keyboard), point(11.0, 119.0)))
+  body.add(placed(wall(woven.players, arms), point(10.0, 28.0)))
+  body.add(placed(marimba(woven.keyboard, arms), point(11.0, 119.0)))
   body.add(placed(End.left.panel(), point(128.0, 180.0)))
   body.add(placed(End.right.panel(), point(128.0, 231.0)))
+  for row, strip in arms {
+    body.add(placed(strip.piece(), point(9.0, 180.0 + 8.6 * F64(row))))
+  }
+
   svg.document("{title}: {chord.name}", width, height, body)
 }
 
 // Draws a piece with the top left of its bounds at `corner`.
 fn placed(piece: Piece, corner: Point) -> Html {
-  (low, _) = bounds(piece.outline)
-  place = "translate({svg.coordinates([corner - low])})"
+  (low, _) = bounds(piece.outline.map(p => p.rotate(heading(-piece.slant))))
+  place = "translate({svg.coordinates([corner - low])}) rotate({svg.number(-piece.slant)})"
   "<g id='{piece.name}' transform='{place}'>\n{piece.draw()}</g>\n"
 }

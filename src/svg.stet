@@ -6,12 +6,20 @@ import ./plane { Point }
 pub table Ink | hex: Str {
   black       | "#1c1230"
   white       | "#ffffff"
+  gray        | "#c4c1cc"
   cream       | "#fff4d6"
   indigo      | "#35246b"
   violet      | "#4a358c"
   pink        | "#f0338d"
   yellow      | "#ffd21f"
   turquoise   | "#14c4c0"
+  orange      | "#ff9626"
+  sky         | "#58b4ff"
+  lime        | "#9be33c"
+  rose        | "#ff85c2"
+  coral       | "#ff5f52"
+  lilac       | "#c596ff"
+  skin        | "#b9743f"
 }
 
 pub fn number(x: F64) -> Text { x.to_fixed(3).without_trailing_zeros() }

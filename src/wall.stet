@@ -6,18 +6,19 @@ import ./patterns { Band }
 import ./piece { Piece }
 import ./plane { diamond, point, rectangle }
 import ./players { Player }
+import ./strips { Strip }
 import ./svg { filled }
 
 const left = -F64(wall_overhang)
 const right = F64(marimba_width + wall_overhang)
 const top = -F64(wall_height)
 
-pub fn wall(players: [Player]) -> Piece {
+pub fn wall(players: [Player], strips: [Strip]) -> Piece {
   Piece {
     name: "wall",
     outline: rectangle(left, top, right, 0.0),
     holes: players.map(player => player.silhouette().map(p => point(p.x, -p.y))),
-    places: End.all.map(end => end.wall_place()),
+    places: End.all.map(end => end.wall_place()) + strips.map(strip => strip.wall_place()),
     artwork: artwork(),
   }
 }
