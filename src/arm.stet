@@ -100,6 +100,14 @@ pub fn Panel.at(self, depth: Microns) -> Section {
   }
 }
 
+pub fn Arm.at(self, depth: Microns) -> Section {
+  require @shoulder().depth <= depth <= @mallet().depth
+
+  panel =
+    @panels.first_where(panel => depth <= panel.far.depth) else panic("the last panel reaches it")
+  panel.at(depth)
+}
+
 // Returns how steeply the panel falls toward the audience, in degrees.
 pub fn Panel.descent(self) -> F64 {
   F64(@near.height - @far.height).atan2(F64(@far.depth - @near.depth)).to_degrees()

@@ -61,13 +61,13 @@ fn cut(outline: [Point], fill: Str) -> Html {
   "<polygon class='cut' points='{coordinates(outline)}' fill='{fill}' stroke='{Ink.black.hex}' stroke-width='0.2'/>\n"
 }
 
-fn Fold.draw(self) -> Html {
+pub fn Fold.draw(self) -> Html {
   "<polyline class='{@direction.name}' points='{coordinates([@from, @to])}' stroke='{Ink.black.hex}' stroke-width='0.25' stroke-dasharray='{@direction.dashes}'/>\n"
 }
 
 const label_size = 2.3
 
-pub fn Patch.draw_tab(self) -> Html {
+fn Patch.draw_tab(self) -> Html {
   "<polygon class='tab' points='{coordinates(@shape)}' fill='{@ink.hex}'/>\n{@draw_label()}"
 }
 

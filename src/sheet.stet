@@ -2,6 +2,7 @@
 import markup
 import ./chord { Chord }
 import ./ends { End }
+import ./guide
 import ./marimba { marimba }
 import ./piece { Piece }
 import ./plane { Point, bounds, heading, point, rectangle }
@@ -10,7 +11,6 @@ import ./svg
 import ./wall { wall }
 import ./weave
 
-const title = "The Players Who Stayed Late"
 const width = 210
 const height = 297
 
@@ -26,7 +26,10 @@ pub fn sheet(chord: Chord) -> Text {
     body.add(placed(strip.piece(), point(9.0, 180.0 + 8.6 * F64(row))))
   }
 
-  svg.document("{title}: {chord.name}", width, height, body)
+  body.add(svg.moved(guide.heading(chord), point(10.0, 13.5)))
+  body.add(svg.moved(guide.diagram(arms), point(21.0, 254.5)))
+  body.add(svg.moved(guide.legend(), point(128.0, 284.0)))
+  svg.document("{guide.title}: {chord.name}", width, height, body)
 }
 
 // Draws a piece with the top left of its bounds at `corner`.

@@ -32,6 +32,23 @@ pub fn filled(polygon: [Point], ink: Ink) -> Html {
   "<polygon points='{coordinates(polygon)}' fill='{ink.hex}'/>\n"
 }
 
+pub fn outlined(polygon: [Point], ink: Ink) -> Html {
+  "<polygon points='{coordinates(polygon)}' fill='{ink.hex}' stroke='{Ink.black.hex}' stroke-width='0.2'/>\n"
+}
+
+pub fn line(ends: [Point]) -> Html {
+  "<polyline points='{coordinates(ends)}' stroke='{Ink.black.hex}' stroke-width='0.2' stroke-linecap='round'/>\n"
+}
+
+pub fn moved(art: Html, by: Point) -> Html {
+  "<g transform='translate({coordinates([by])})'>\n{art}</g>\n"
+}
+
+// `at` is on the baseline.
+pub fn caption(text: Str, at: Point, size: F64, ink: Ink = :black, anchor: Str = "start") -> Html {
+  "<text x='{number(at.x)}' y='{number(at.y)}' font-size='{number(size)}' text-anchor='{anchor}' fill='{ink.hex}'>{text}</text>\n"
+}
+
 // The text is centered on `at`, and turned clockwise about it.
 pub fn label(text: Str, at: Point, size: F64, ink: Ink = :black, degrees: F64 = 0.0) -> Html {
   place = "translate({coordinates([at])}) rotate({number(degrees)})"
