@@ -1,0 +1,227 @@
+// Builds the model from a sheet, and reports the rules in NOTES.md that it breaks.
+import vectors { vec2, vec3 }
+import ./paper { Cutout, Flat, Solid, middle, place_of }
+import ./shapes { area, box_gap, come_within, crosses_itself, crossing, extent, is_inside }
+
+pub type Fault =
+  | pieces_collide_on_sheet
+  | wall_falls_apart
+  | tab_is_unmatched
+  | tab_misses_its_place
+  | arms_touch
+  | arm_hits_the_frame
+  | arm_is_not_woven
+  | wrong_notes
+  | falls_over
+  | light_is_blocked
+
+// `pitches` are the chord's, in semitones above C, with the bass first.
+pub fn faults(svg: Str, pitches: [Int]) -> List<Fault> {
+  pieces = paper.build(svg)
+  arms = pieces[4..]
+  Fault.all.filter(fault => not match fault {
+    :pieces_collide_on_sheet => can_be_cut_out(pieces)
+    :wall_falls_apart => is_in_one_piece(pieces[0])
+    :tab_is_unmatched => labels_match(pieces)
+    :tab_misses_its_place => tabs_land(pieces)
+    :arms_touch => arms_are_apart(arms)
+    :arm_hits_the_frame => arms_clear_frame(pieces)
+    :arm_is_not_woven => arms.size == 8 and arms.all(arm => is_woven(arm, arms))
+    :wrong_notes => plays(pieces[1], pitches)
+    :falls_over => stands(pieces)
+    :light_is_blocked => throws_light(pieces)
+  })
+}
+
+fn can_be_cut_out(pieces: [Cutout]) -> Bool {
+  for i, piece in pieces {
+    outline = piece.outline()
+    if not outline.all(p => 8.0 <= p.x <= 202.0 and 8.0 <= p.y <= 289.0) { return false }
+    if crosses_itself(outline) { return false }
+    if pieces[..i].any(other => box_gap(outline, other.outline()) < 0.5) { return false }
+  }
+
+  true
+}
+
+// Simple loops that keep clear of each other and of the edge can't cut anything else loose.
+fn is_in_one_piece(wall: Cutout) -> Bool {
+  (low, high) = extent(wall.outline())
+  holes = wall.holes()
+  for i, hole in holes {
+    if crosses_itself(hole) or holes[..i].any(other => box_gap(hole, other) < 5.0) { return false }
+    if not hole.all(p => low.x + 5.0 < p.x < high.x - 5.0 and low.y + 4.0 < p.y < high.y - 4.0) {
+      return false
+    }
+  }
+
+  holes.size == 4 and wall.outline().size == 4
+}
+
+// Each label is on one tab and one place. They face the same way, and the place is on paper.
+fn labels_match(pieces: [Cutout]) -> Bool {
+  tabs = pieces.flat_map(piece => copy piece.tabs)
+  places = pieces.flat_map(piece => copy piece.places)
+  for tab in tabs {
+    [place] = places.filter(place => place.label == tab.label) else return false
+    if (area(tab.corners) - area(place.corners)).abs() > 0.1 { return false }
+  }
+
+  for piece in pieces {
+    for i, place in piece.places {
+      if piece.places[..i].any(other => box_gap(place.corners, other.corners) <= 0.0) {
+        return false
+      }
+
+      inner = place.corners.map(p => p.mix(middle(place.corners), 0.02))
+      if not inner.all(p => is_on_paper(piece, p)) { return false }
+    }
+  }
+
+  Set.of(tabs.map(tab => copy tab.label)).size == places.size and tabs.size == places.size
+}
+
+fn is_on_paper(piece: Cutout, p: Flat) -> Bool {
+  is_inside(p, piece.outline()) and not piece.holes().any(hole => is_inside(p, hole))
+}
+
+fn tabs_land(pieces: [Cutout]) -> Bool {
+  for piece in pieces {
+    for tab in piece.tabs {
+      for i, target in place_of(pieces, tab.label) {
+        if (piece.position(tab.corners[i]) - target).length() > 0.05 { return false }
+      }
+    }
+  }
+
+  true
+}
+
+// Returns an arm's three panels, and then its mallet's head.
+fn faces(arm: Cutout) -> List<List<Solid>> {
+  var flat = List.filled_by(3, i => {
+    (near, far) = (arm.creases[i], arm.creases[i + 1])
+    copy [near.from, near.to, far.to, far.from][..]
+  })
+
+  flat.push(arm.tabs[1].corners)
+  flat.map(face => face.map(p => arm.position(p)))
+}
+
+// Thin card is 0.25 mm thick.
+fn arms_are_apart(arms: [Cutout]) -> Bool {
+  all = arms.map(faces)
+  for i, arm in all {
+    for other in all[..i] {
+      if arm.any(a => other.any(b => come_within(a, b, 0.3))) { return false }
+    }
+  }
+
+  true
+}
+
+// An elbow or a wrist is in front of the wall, above the keys and between the ends.
+fn arms_clear_frame(pieces: [Cutout]) -> Bool {
+  keys_y = pieces[1].position(pieces[1].anchor).y
+  [left, right] = pieces[2..4].map(end => end.position(end.anchor).x) else return false
+  pieces[4..].all(arm => {
+    faces(arm)[1].all(p => p.z < -1.0 and p.y < keys_y - 1.0 and left + 1.0 < p.x < right - 1.0)
+  })
+}
+
+fn is_woven(arm: Cutout, arms: [Cutout]) -> Bool {
+  var goes_over = false, goes_under = false
+  for other in arms {
+    if other.name == arm.name { continue }
+    for a in middle_line(arm) {
+      for b in middle_line(other) {
+        (s, t) = crossing((a.0.xz(), a.1.xz()), (b.0.xz(), b.1.xz())) else continue
+        if a.0.mix(a.1, s).y < b.0.mix(b.1, t).y { goes_over = true } else { goes_under = true }
+      }
+    }
+  }
+
+  goes_over and goes_under
+}
+
+fn middle_line(arm: Cutout) -> List<(Solid, Solid)> {
+  joints = arm.creases.map(crease => arm.position(crease.from.mix(crease.to, 0.5)))
+  List.filled_by(3, i => (joints[i], joints[i + 1]))
+}
+
+// Works out each key's pitch from the pattern of the sharps, as a player would.
+fn plays(marimba: Cutout, pitches: [Int]) -> Bool {
+  divide = marimba.keys.map(key => extent(key).1.y).min() else return false
+  naturals = marimba.keys.filter(key => middle(key).y < divide).sorted_by(key => -middle(key).x)
+  sharps = marimba.keys.filter(key => middle(key).y > divide)
+  above =
+    naturals.map(key => sharps.find_where(sharp => (middle(sharp).x - middle(key).x).abs() < 0.1))
+  pattern = above.map(sharp => if sharp is none { "-" } else { "#" }).join("")
+  first_c = pattern.find_bytes("##-###-##-###-##-###-") else return false
+
+  var struck = List<Int>()
+  for i, natural in naturals {
+    pitch = [0, 2, 4, 5, 7, 9, 11][(i - first_c).floor_mod(7)]
+    if is_struck(marimba, natural, pitch) { struck.push(pitch) }
+    if above[i] is some(at) and is_struck(marimba, sharps[at], pitch + 1) { struck.push(pitch + 1) }
+  }
+
+  struck.size == 8 and struck[0] == pitches[0] and Set.of(struck) == Set.of(pitches)
+}
+
+// Whether a place lies wholly on this key, and has the right note on its label.
+fn is_struck(marimba: Cutout, key: [Flat], pitch: Int) -> Bool {
+  place =
+    marimba.places.first_where(place => place.corners.all(p => is_inside(p, key))) else return false
+  letter = "C.D.EF.G.A.B".find(place.label[0]) else return false
+  letter + place.label.count("♯") - place.label.count("♭") == pitch
+}
+
+// Every piece of the frame rests on the table, and the model has to tilt by 20 degrees to fall.
+fn stands(pieces: [Cutout]) -> Bool {
+  table_y = extent(pieces[0].outline()).1.y
+  var feet = List<Flat>()
+  for piece in pieces[..4] {
+    corners = piece.outline().map(p => piece.position(p))
+    touching = corners.filter(p => p.y > table_y - 0.05)
+    if touching.size < 2 or touching.any(p => p.y > table_y + 0.05) { return false }
+    feet.append(touching.map(p => p.xz()))
+  }
+
+  mass = center_of_mass(pieces)
+  reach = (table_y - mass.y) * (20.0).to_radians().tan()
+  List.filled_by(36, i => (10.0 * F64(i)).to_radians()).all(angle => {
+    feet.any(foot => (foot - mass.xz()).dot(vec2(angle.cos(), angle.sin())) > reach)
+  })
+}
+
+fn center_of_mass(pieces: [Cutout]) -> Solid {
+  var sum = vec3(0.0, 0.0, 0.0), count = 0.0
+  for piece in pieces {
+    (low, high) = extent(piece.outline())
+    for y in 0..297 by 3 {
+      for x in 0..210 by 3 {
+        p = vec2(F64(x), F64(y))
+        if p.min(low) != low or p.max(high) != high or not is_on_paper(piece, p) { continue }
+        sum += piece.position(p)
+        count += 1.0
+      }
+    }
+  }
+
+  sum * (1.0 / count)
+}
+
+// With the torch where the sheet says, the light through each head and chest clears the marimba
+// and comes down on the table within half a meter.
+fn throws_light(pieces: [Cutout]) -> Bool {
+  table_y = extent(pieces[0].outline()).1.y
+  marimba = pieces[1].outline().map(p => pieces[1].position(p))
+  front = -(marimba.map(p => p.z).min() else return false)
+  top = table_y - (marimba.map(p => p.y).min() else return false)
+  pieces[0].holes().all(hole => {
+    crown = table_y - extent(hole).0.y
+    chest = crown - 20.0
+    chest - (200.0 - chest) * front / 400.0 > top and crown * 400.0 / (200.0 - crown) < 500.0
+  })
+}
