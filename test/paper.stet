@@ -38,7 +38,7 @@ pub fn build(svg: Str) -> List<Cutout> {
     pieces[i].motion = motion_onto(pieces[i], place_of(pieces, pieces[i].tabs[0].label))
   }
 
-  for i in 4..pieces.size { pieces[i] = hung(pieces[i], pieces) }
+  for i in 4..pieces.size { pieces[i] = hung(pieces[i], pieces[..4]) }
   pieces
 }
 
@@ -73,8 +73,8 @@ pub fn place_of(pieces: [Cutout], label: Str) -> List<Solid> {
 // Returns where a point of the piece is in the finished model.
 pub fn Cutout.position(self, p: Flat) -> Solid { @motion.apply(@folded(p)) }
 
-// The sheet lists creases so that each comes before those between it and the anchor, or for an arm,
-// after them. Folding has to start from the farthest.
+// Folding starts with the crease that's farthest from the anchor. The sheet lists that one first,
+// except on an arm.
 fn Cutout.folded(self, p: Flat) -> Solid {
   var moved = vec3(p.x, p.y, 0.0)
   for i in 0..@creases.size {
