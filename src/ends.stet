@@ -66,7 +66,8 @@ pub fn End.panel(self) -> Piece {
   }
 }
 
-fn End.body(self) -> Polygon {
+// Returns the outline without the tab.
+pub fn End.body(self) -> Polygon {
   corners = points([
     (0.0, 0.0),
     (front, 0.0),

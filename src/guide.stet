@@ -2,7 +2,7 @@
 import markup
 import ./arm { Section, mm }
 import ./chord { Chord }
-import ./measures { marimba_front }
+import ./measures { marimba_front, torch_distance, torch_height }
 import ./piece { Direction, Fold }
 import ./plane { Point, point, rectangle }
 import ./strips { Strip, millimeters }
@@ -13,7 +13,7 @@ pub const title = "The Players Who Stayed Late"
 const steps: List<Text> = [
   "1. Print on thin card. Cut along the solid black lines, and cut the four white players out of the wall. Score and fold every dashed line.",
   "2. Glue the back of each tab to the gray place with the same label. Begin with Q, R, Y and Z, then P and X, and then shoulders 1 to 8.",
-  "3. Thread the arms as in the diagram, and glue each mallet to its note. In a dark room, hold a torch 40 cm behind the wall and 20 cm up.",
+  "3. Thread the arms as in the diagram, and glue each mallet to its note. In a dark room, hold a torch {torch_distance / 10} cm behind the wall and {torch_height / 10} cm up.",
 ]
 
 // This is drawn from the origin, and is 190 mm wide.

@@ -25,6 +25,16 @@ test "a seed always chooses the same chord, and a bare command chooses one too" 
   })
 }
 
+test "--preview draws the model instead of the sheet" with scenarios {
+  with_tool(() => {
+    picture = run_command("Am7 --preview").stdout
+    expect picture.starts_with("<svg ") and not picture.contains("mountain fold")
+
+    // The wall, the marimba, the nearer end and the eight arms are all shown.
+    for id in 0..11 { expect picture.contains("<use href='#piece-{id}'") }
+  })
+}
+
 test "a mistake is explained, and nothing is written" with scenarios {
   with_tool(() => {
     expect run_command("C C -o sheet.svg") == refusal("a chord needs at least two different notes")

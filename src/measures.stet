@@ -15,3 +15,8 @@ pub const wall_height = 88
 
 // The wall is wider than the marimba by this much at each end.
 pub const wall_overhang = 6
+
+// From here, a torch lights the players from the chest up on the table beyond the marimba.
+// Any nearer, and their heads stretch much more than their bodies.
+pub const torch_distance = 800
+pub const torch_height = 350

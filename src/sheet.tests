@@ -33,6 +33,7 @@ test "the inspector notices a sheet that's wrong" {
   expect faults(first_replaced(svg, "'cut' points='", "'cut' points='22,-90 "), c_major)
     .has(:wall_falls_apart)
   expect faults(svg.replace(" 7,94 ", " 7,95 "), c_major) == [:falls_over]
+  expect faults(svg.replace("35 cm up", "80 cm up"), c_major) == [:light_is_blocked]
 }
 
 test "the inspector notices arms that pass through each other" {

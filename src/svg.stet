@@ -7,6 +7,7 @@ pub table Ink | hex: Str {
   black       | "#1c1230"
   white       | "#ffffff"
   gray        | "#c4c1cc"
+  glow        | "#ffd98c"
   cream       | "#fff4d6"
   indigo      | "#35246b"
   violet      | "#4a358c"

@@ -29,7 +29,7 @@ pub fn faults(svg: Str, pitches: [Int]) -> List<Fault> {
     :arm_is_not_woven => arms.size == 8 and arms.all(arm => is_woven(arm, arms))
     :wrong_notes => plays(pieces[1], pitches)
     :falls_over => stands(pieces)
-    :light_is_blocked => throws_light(pieces)
+    :light_is_blocked => throws_light(pieces, paper.torch(svg))
   })
 }
 
@@ -214,7 +214,8 @@ fn center_of_mass(pieces: [Cutout]) -> Solid {
 
 // With the torch where the sheet says, the light through each head and chest clears the marimba
 // and comes down on the table within half a meter.
-fn throws_light(pieces: [Cutout]) -> Bool {
+fn throws_light(pieces: [Cutout], torch: (F64, F64)) -> Bool {
+  (behind, up) = torch
   table_y = extent(pieces[0].outline()).1.y
   marimba = pieces[1].outline().map(p => pieces[1].position(p))
   front = -(marimba.map(p => p.z).min() else return false)
@@ -222,6 +223,6 @@ fn throws_light(pieces: [Cutout]) -> Bool {
   pieces[0].holes().all(hole => {
     crown = table_y - extent(hole).0.y
     chest = crown - 20.0
-    chest - (200.0 - chest) * front / 400.0 > top and crown * 400.0 / (200.0 - crown) < 500.0
+    chest - (up - chest) * front / behind > top and crown * behind / (up - crown) < 500.0
   })
 }

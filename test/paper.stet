@@ -127,6 +127,14 @@ fn motion_onto(piece: Cutout, place: [Solid]) -> Motion {
   Motion { from: frame_of(piece.tabs[0].corners.map(p => piece.folded(p))), to: frame_of(place) }
 }
 
+// Returns how far behind the wall the instructions put the torch, and how high.
+pub fn torch(svg: Str) -> (F64, F64) {
+  (
+    10.0 * number(between(svg, "a torch ", " cm")),
+    10.0 * number(between(svg, "the wall and ", " cm")),
+  )
+}
+
 fn read_pieces(svg: Str) -> List<Cutout> {
   var pieces = List<Cutout>(), shift = vec2(0.0, 0.0), turn = vec2(1.0, 0.0), is_in_piece = false
   lines = svg.lines()
