@@ -51,6 +51,10 @@ pub fn diagram(strips: [Strip]) -> Html {
   var art = caption("From", point(-11.0, 2.0), 2.5)
   art.add(caption("above", point(-11.0, 5.0), 2.5))
   for strip in strips {
+    art.add(svg.outlined(strip.key_place().shape.map(p => p * scale), strip.ink))
+  }
+
+  for strip in strips {
     for panel in strip.arm.panels { art.add(ribbon(strip, panel.near, panel.far, 0.0)) }
   }
 
@@ -68,7 +72,6 @@ pub fn diagram(strips: [Strip]) -> Html {
   for strip in strips {
     top = from_above(strip.arm.shoulder().middle(), 0)
     art.add(label("{strip.number}", top - point(0.0, 2.4), 2.6))
-    art.add(svg.outlined(strip.key_place().shape.map(p => p * scale), strip.ink))
   }
 
   art

@@ -107,6 +107,7 @@ fn Strip.stripe(self, left: F64, right: F64, from: F64, to: F64) -> Polygon {
 }
 
 // Draws a sleeve with a row of diamonds and a cuff, and then a hand around the mallet's stick.
+// Nothing dark touches a crease, so that its dashes can be read.
 fn Strip.artwork(self) -> Html {
   [_, elbow, wrist, end] = @crease_ys()
   var art = filled(@stripe(0.0, 1.0, 0.0, end), @ink)
@@ -118,9 +119,9 @@ fn Strip.artwork(self) -> Html {
     }
   }
 
-  art.add(filled(@stripe(0.0, 1.0, wrist - 1.2, wrist), :white))
-  art.add(filled(@stripe(0.32, 0.68, wrist, end), :black))
+  art.add(filled(@stripe(0.0, 1.0, wrist - 1.0, wrist + 1.0), :white))
+  art.add(filled(@stripe(0.32, 0.68, wrist + 2.0, end - 0.6), :black))
   fist = [(0.0, 0.0), (1.0, 0.0), (1.0, 3.4), (0.75, 4.8), (0.25, 4.8), (0.0, 3.4)]
-  art.add(filled(fist.map(((across, y)) => @on_strip(across, wrist + y)), :skin))
+  art.add(filled(fist.map(((across, y)) => @on_strip(across, wrist + 1.0 + y)), :skin))
   art
 }
