@@ -27,7 +27,7 @@ pub fn Key.name_in(self, chord: Chord) -> Text {
   "{note.key_name()}{@number / 12}"
 }
 
-// Returns two keys from each of the four octaves above the bass, which comes first.
+// Returns eight keys from the four octaves above the bass, which comes first.
 pub fn share_out(chord: Chord, edit rng: random.Rng) -> [Key; 8] {
   // No two mallets share a key, and the lowest plays the bass.
   claim every i in 0..8 {
@@ -47,10 +47,18 @@ pub fn share_out(chord: Chord, edit rng: random.Rng) -> [Key; 8] {
   }
 
   order = chord.shuffled(edit rng)
-  keys_in_order(order)
+  var octaves: [Octave; 8] = [0; 8]
+  for i in 1..8 { octaves[i] = rng.below(4) }
+  keys_in_order(order, octaves)
 }
 
-fn keys_in_order(chord: Chord) -> [Key; 8] {
+// An octave, counted from the bass.
+type Octave = Int where 0 <= it < 4
+
+// Goes round the notes until there are eight keys. Each note starts in its own octave, and is
+// doubled in the next ones, wrapping round from the highest to the lowest.
+fn keys_in_order(chord: Chord, octaves: [Octave; 8]) -> [Key; 8] {
+  require octaves[0] == 0
   claim every i in 0..8 {
     every j in 0..i { result[i] != result[j] }
   }
@@ -65,14 +73,14 @@ fn keys_in_order(chord: Chord) -> [Key; 8] {
   var keys = [Key { number: 0 }; 8]
   bass = chord.notes[0].pitch()
   for i in 0..8 {
-    keys[i] = key_above(bass, i / 2, chord.notes[i % chord.notes.size].pitch())
+    (round, at) = (i / chord.notes.size, i % chord.notes.size)
+    keys[i] = key_above(bass, (octaves[at] + round) % 4, chord.notes[at].pitch())
   }
 
   keys
 }
 
-// Returns the key for a note, in the given octave counted from the bass.
-fn key_above(bass: Pitch, octave: Size, pitch: Pitch) -> Key {
+fn key_above(bass: Pitch, octave: Octave, pitch: Pitch) -> Key {
   Key { number: 12 * (2 + octave) + pitch + if pitch < bass { 12 } else { 0 } }
 }
 

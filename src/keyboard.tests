@@ -7,7 +7,7 @@ fn shared_out(text: Str, seed: Int) -> [Key; 8] {
 
 test "two notes fill four octaves, from the bass up" {
   held = chords.parse("Eb5")
-  names = shared_out("Eb5", 0).map(key => key.name_in(held)).join(" ")
+  names = shared_out("Eb5", 0).sorted_by(key => key.number).map(key => key.name_in(held)).join(" ")
   expect names == "E♭2 B♭2 E♭3 B♭3 E♭4 B♭4 E♭5 B♭5"
 }
 

@@ -11,6 +11,7 @@ test "the sheet folds into a model that keeps every rule" {
     ("G5", copy [7, 2][..]),
     ("C# C", copy [1, 0][..]),
     ("E F", copy [4, 5][..]),
+    ("C A B", copy [0, 9, 11][..]),  // This had no weave when each octave held just two keys.
     ("B C D E F G A Eb", copy [11, 0, 2, 4, 5, 7, 9, 3][..]),
   )
   expect faults(sheet(chords.parse(text)), pitches) == []

@@ -58,7 +58,7 @@ fn attempt(chord: Chord, edit rng: random.Rng) -> Weave? {
 
 // A longer reach to the side would slant a strip so much that it got too thin.
 const max_sideways = 82
-const max_deals = 10_000
+const max_deals = 2000
 
 // Shuffles the keys until each is in its arm's reach, and each arm has at least two others to
 // cross.
