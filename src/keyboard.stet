@@ -27,24 +27,44 @@ pub fn Key.name_in(self, chord: Chord) -> Text {
   "{note.key_name()}{@number / 12}"
 }
 
-// Returns eight keys from the four octaves above the bass, which comes first.
-pub fn share_out(chord: Chord, edit rng: random.Rng) -> [Key; 8] {
-  // No two mallets share a key, and the lowest plays the bass.
-  claim every i in 0..8 {
-    every j in 0..i { result[i] != result[j] }
+pub spec fn plays(keys: [Key], chord: Chord) -> Bool {
+  keys.size == 8 and are_different(keys) and sound_just(keys, chord) and have_bass(keys, chord)
+}
+
+spec fn are_different(keys: [Key]) -> Bool {
+  every i in 0..keys.size {
+    every j in 0..i { keys[i] != keys[j] }
+  }
+}
+
+// Whether the keys play all of the chord, and nothing else.
+spec fn sound_just(keys: [Key], chord: Chord) -> Bool {
+  has_all = every note in chord.notes {
+    any key in keys { key.pitch() == note.pitch() }
   }
 
-  claim result[0].pitch() == chord.notes[0].pitch()
-  claim every key in result { key.number >= result[0].number }
-
-  // The keys play all of the chord, and nothing else.
-  claim every note in chord.notes {
-    any key in result { key.pitch() == note.pitch() }
-  }
-
-  claim every key in result {
+  has_no_other = every key in keys {
     any note in chord.notes { key.pitch() == note.pitch() }
   }
+
+  has_all and has_no_other
+}
+
+// Whether the lowest key plays the chord's bass.
+spec fn have_bass(keys: [Key], chord: Chord) -> Bool {
+  any low in keys {
+    low.pitch() == chord.notes[0].pitch() and keys.all(key => key.number >= low.number)
+  }
+}
+
+pub proof fn plays_in_any_order(keys: [Key], dealt: [Key], chord: Chord) {
+  require plays(keys, chord) and is_permutation(dealt, keys)
+  claim plays(dealt, chord)
+}
+
+// Returns eight keys from the four octaves above the bass, which comes first.
+pub fn share_out(chord: Chord, edit rng: random.Rng) -> [Key; 8] {
+  claim plays(result, chord)
 
   order = chord.shuffled(edit rng)
   var octaves: [Octave; 8] = [0; 8]

@@ -4,7 +4,7 @@ import arrays
 import random
 import ./arm { Arm, Joint, Section, are_clear, mm, never_touch }
 import ./chord { Chord }
-import ./keyboard { Key, Keyboard, share_out }
+import ./keyboard { Key, Keyboard, plays, plays_in_any_order, share_out }
 import ./measures { marimba_height }
 import ./tangle
 import ./players { Player, Shoulder, shoulder_width }
@@ -23,6 +23,7 @@ pub type Weave {
 
 fn Weave.of(players: [Player], keyboard: Keyboard, keys: [Key], arms: [Arm]) -> Weave? {
   require arms.size == 8 and keys.size == 8
+  claim if result is some(weave) { weave.keys == keys }
 
   for i in 0..8 {
     for j in 0..i {
@@ -37,6 +38,8 @@ fn Weave.of(players: [Player], keyboard: Keyboard, keys: [Key], arms: [Arm]) -> 
 const max_attempts = 10_000
 
 pub fn for_chord(chord: Chord) -> Weave {
+  claim plays(result.keys, chord)
+
   var rng = random.new(chord.identity())
   for _ in 0..max_attempts {
     if attempt(chord, edit rng) is some(weave) { return weave }
@@ -46,11 +49,15 @@ pub fn for_chord(chord: Chord) -> Weave {
 }
 
 fn attempt(chord: Chord, edit rng: random.Rng) -> Weave? {
+  claim if result is some(weave) { plays(weave.keys, chord) }
+
   band = players.band(edit rng)
   shoulders = players.shoulders(band)
   var keys = copy share_out(chord, edit rng)[..]
   keyboard = Keyboard.around(keys)
+  spec undealt = keys
   if not deal(edit keys, shoulders, keyboard, edit rng) { return none }
+  proof plays_in_any_order(undealt, keys, chord)
 
   choices = List.filled_by(8, i => poses(shoulders[i], keyboard, keys[i]))
   Weave.of(band, keyboard, keys, try tangle.untangle(choices, edit rng))

@@ -38,12 +38,12 @@ pub fn build(svg: Str) -> List<Cutout> {
     pieces[i].motion = motion_onto(pieces[i], place_of(pieces, pieces[i].tabs[0].label))
   }
 
-  for i in 4..pieces.size { pieces[i] = hung(pieces[i], pieces[..4]) }
+  for i in 4..pieces.size { hang(edit pieces[i], copy pieces[..4]) }
   pieces
 }
 
 // Glues an arm's shoulder, and swings its two folds that have no printed angle toward its key.
-fn hung(take arm: Cutout, pieces: [Cutout]) -> Cutout {
+fn hang(edit arm: Cutout, pieces: [Cutout]) {
   arm.anchor = middle(arm.tabs[0].corners)
   arm.motion = motion_onto(arm, place_of(pieces, arm.tabs[0].label))
   key = place_of(pieces, arm.tabs[1].label)
@@ -57,8 +57,6 @@ fn hung(take arm: Cutout, pieces: [Cutout]) -> Cutout {
 
     arm.creases[crease].degrees = best.1
   }
-
-  arm
 }
 
 pub fn place_of(pieces: [Cutout], label: Str) -> List<Solid> {
