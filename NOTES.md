@@ -15,3 +15,13 @@
 5. The wall is still in one piece when I've cut the players out.
 6. The model stands unaided, and a torch behind it throws four figures on the table.
 7. Every tab has one place with the same label, and lands on it when the model is folded.
+
+## Other rules
+- The model depends only on the notes and the bass, so C6 and `C A G E` give the same one. A seed
+  only chooses the chord. Giving both a chord and a seed is refused.
+- One word is a chord's name, so `C` is C major. Several words, split by spaces or commas, are notes.
+  A note that's repeated, in any spelling, counts once.
+- The keyboard has 29 naturals, and starts wherever puts the chord in its middle. The bass is at the
+  audience's right, and each sharp is in line with its natural, as on a Guatemalan marimba.
+- A key is labeled with a flat or a sharp as the chord spells it, but C♭ is labeled B, and so on.
+- A bad command line or chord exits with 2, and output that can't be written exits with 1.
