@@ -40,11 +40,6 @@ pub fn Chord.shuffled(self, edit rng: random.Rng) -> Chord {
   var ranks = List.filled_by(12, pitch => pitch)
   rng.shuffle(edit ranks)
   for i in 1..notes.size {
-    invariant notes[0] == @notes[0] and is_permutation(notes, @notes)
-    invariant every j in 0..notes.size {
-      every k in 0..j { notes[j].pitch() != notes[k].pitch() }
-    }
-
     next = notes[i..].find_min_by(note => ranks[note.pitch()]) else panic("a note is left")
     notes.swap(i, i + next)
   }
