@@ -1,6 +1,5 @@
 // Decides which arm takes which key, and how each one bends. A random search proposes weaves, and
 // `Weave.of` accepts only one that can be built. The search is seeded by the chord alone.
-import arrays
 import random
 import ./arm { Arm, Joint, Section, are_clear, mm, never_touch }
 import ./chord { Chord }
@@ -131,7 +130,7 @@ fn poses(shoulder: Shoulder, keyboard: Keyboard, key: Key) -> List<Arm> {
 
 // The wrist goes where the forearm's line from the elbow meets the stick's line from the mallet.
 fn pose(start: Section, end: Section, elbow_depth: Int, descents: [Int; 3]) -> Arm? {
-  [upper, fore, stick] = arrays.map(descents, degrees => F64(degrees).to_radians().tan())
+  (upper, fore, stick) = (slope(descents[0]), slope(descents[1]), slope(descents[2]))
   elbow_height = F64(start.height) - upper * F64(elbow_depth)
   shortfall = elbow_height - fore * F64(end.depth - elbow_depth) - F64(end.height)
   stick_depth = shortfall / (stick - fore)
@@ -147,6 +146,8 @@ fn pose(start: Section, end: Section, elbow_depth: Int, descents: [Int; 3]) -> A
   sideways = end.middle() - start.middle()
   if arm.length().pow(2) + sideways.pow(2) <= max_strip_length.pow(2) { arm } else { none }
 }
+
+fn slope(degrees: Int) -> F64 { F64(degrees).to_radians().tan() }
 
 fn microns(length: F64) -> Int { length.round().to_int() else panic("the length is finite") }
 
