@@ -24,16 +24,17 @@ for easier cutting.
 ## How sure it is
 **Proved,** of the planned model, for any chord that gets a sheet:
 - The eight keys are all different. They play every note of the chord and no other, with its bass
-  lowest. Reading the chord's name is only tested.
+  lowest. Reading the chord, and putting the mallets on those keys, are only tested.
 - The paper between two of an arm's creases is as long as the gap between them, to a micron.
 
-**Checked on every run:** two arms are always at least 1 mm apart sideways or 2 mm apart in height.
-It's proved that no weave skips this check, and that the check misses no depth.
+**Checked on every run:** from shoulder to mallet, any two arms are at least 1 mm apart sideways or
+2 mm apart in height. It's proved that no weave skips this check, and that it misses no point on the
+way. It leaves out the flat tabs at each end.
 
 **Only tested:** that the search finds a weave, and all of the drawing. An inspector that shares no
 code with the program reads the SVG, and folds and glues it by its printed marks. It finds that:
 - every tab has one place and lands on it within 0.05 mm, and each mallet is on the right key
-- no arms touch, and each goes over one and under another
+- no arms or mallets touch, and each arm goes over one and under another
 - the wall is in one piece, and the model has to tilt by 20° to fall
 - the torch's light through each head and chest clears the marimba and reaches the table
 - no two chords have the same folded arms

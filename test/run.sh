@@ -7,9 +7,9 @@ set -eu
 cmp printed saved
 grep -q 'Stayed Late: Am7' saved
 
-# The most notes, one of the slowest chords to weave, and the preview are all well-formed XML.
+# The most notes, the fewest, and the preview are all well-formed XML.
 "$PROGRAM" C D Eb E F G A B -o most.svg
-"$PROGRAM" E D -o slow.svg
+"$PROGRAM" E D -o fewest.svg
 "$PROGRAM" --seed 7 --preview -o preview.svg
 python3 -c 'import sys, xml.dom.minidom as xml; [xml.parse(f) for f in sys.argv[1:]]' *.svg
 
