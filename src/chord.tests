@@ -1,3 +1,5 @@
+import /test/chord_book
+
 fn spelled(text: Str) -> Text { parse(text).notes.map(note => note.key_name()).join(" ") }
 
 test "names are read as a musician would read them" {
@@ -12,6 +14,29 @@ test "names are read as a musician would read them" {
   expect spelled("G13") == "G B D F A E"
   expect spelled("Dsus") == "D G A"
   expect spelled("A5") == "A E"
+}
+
+test "every name, on every root and over every bass, has the notes in the chord book" {
+  root = each("C", "D", "E", "F", "G", "A", "B") + each("", "#", "b")
+  for names in chord_book.entries_on(root) {
+    for entry in names { expect spelled(entry.text) == entry.keys.join(" ") }
+    for bass in chord_book.roots {
+      slashed = names[0].over(bass)
+      expect spelled(slashed.text) == slashed.keys.join(" ")
+    }
+  }
+}
+
+test "the chord book has every name that's read, and just the chords that a seed can choose" {
+  expect chord_book.entries_on("C").map(names => names.map(entry => copy entry.text))
+    == qualities.map(quality => quality.endings.map(ending => "C" + ending))
+  expect chord_book.named().map(entry => copy entry.text) == all_names()
+}
+
+test "a seed chooses a named chord" (seed: Int) {
+  chosen = from_seed(seed)
+  entry = chord_book.named().first_where(entry => with_signs(entry.text) == chosen.name)
+  expect entry?.keys == chosen.notes.map(note => "{note.key_name()}")
 }
 
 test "a slash names the bass, except in 6/9" {

@@ -1,5 +1,5 @@
 // Inspects the sheet for every chord that a seed can choose.
-import /src/chord
+import ./chord_book
 import ./survey { survey }
 
-fn main() -> u8 { survey(chord.all_names()) }
+fn main() -> u8 { survey(chord_book.named()) }

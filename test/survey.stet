@@ -2,36 +2,37 @@
 import cores
 import /src/chord
 import /src/sheet { sheet }
+import ./chord_book { Entry }
 import ./inspector
 import ./paper
 
 data Finding { faults: List<inspector.Fault>, weave: Text }
 
 // Returns an exit code.
-pub fn survey(chords: [Text]) -> u8 {
+pub fn survey(chords: [Entry]) -> u8 {
   var owners = Map<Text, Text>(), problems = 0
-  for i, finding in cores.map(chords, text => inspect(text)) {
+  for i, finding in cores.map(chords, entry => inspect(entry)) {
     if not finding.faults.is_empty() {
-      Console.print("{chords[i]}: {finding.faults}")
+      Console.print("{chords[i].text}: {finding.faults}")
       problems += 1
     }
 
     if owners.get(finding.weave) is some(owner) {
-      Console.print("{chords[i]} has the same weave as {owner}")
+      Console.print("{chords[i].text} has the same weave as {owner}")
       problems += 1
     }
 
-    owners[finding.weave] = chords[i]
+    owners[finding.weave] = chords[i].text
   }
 
   Console.print("{chords.size} chords, {problems} problems")
   if problems == 0 { 0 } else { 1 }
 }
 
-fn inspect(text: Str) -> Finding {
-  held = chord.parse(text) catch _ { panic("the survey's chords can be read") }
+fn inspect(entry: Entry) -> Finding {
+  held = chord.parse(entry.text) catch _ { panic("the survey's chords can be read") }
   svg = sheet(held)
-  pitches = held.notes.map(note => Int(note.pitch()))
+  pitches = entry.keys.map(key => chord_book.semitones(key))
   Finding { faults: inspector.faults(svg, pitches), weave: joints(svg) }
 }
 
