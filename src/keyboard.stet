@@ -107,7 +107,10 @@ fn key_above(bass: Pitch, octave: Octave, pitch: Pitch) -> Key {
 // Four octaves can start on a sharp and end on a natural, which takes one more column than 4 × 7.
 const column_count = 29
 
-pub type Keyboard { first_column: Int }
+// A keyboard has at least one of the 63 naturals from C0 to B8.
+type Column = Int where -column_count < it < 63
+
+pub type Keyboard { first_column: Column }
 
 // Returns the keyboard that has these keys in its middle.
 pub fn Keyboard.around(keys: [Key]) -> Keyboard {

@@ -16,6 +16,8 @@ pub table Role | x: Int | shoulder_height: Int | headwear: Headwear | has_skirt:
 pub data Player { role: Role, lean: Int } where -1 <= lean <= 1
 
 pub fn band(edit rng: random.Rng) -> List<Player> {
+  claim result.size == 4
+
   Role.all.map(role => Player { role, lean: rng.between(-1, 1) })
 }
 
@@ -33,8 +35,16 @@ fn Player.shoulder(self, side: Int) -> Shoulder {
   }
 }
 
+// Each player has two shoulders in a row, and they're counted from the audience's left.
+pub spec fn shoulder_at(players: [Player], i: Int) -> Shoulder {
+  players[i / 2].shoulder(if i % 2 == 0 { -1 } else { 1 })
+}
+
 // Returns every shoulder, from the audience's left.
 pub fn shoulders(players: [Player]) -> List<Shoulder> {
+  claim result.size == 2 * players.size
+  claim every i in 0..result.size { result[i] == shoulder_at(players, i) }
+
   var all = List<Shoulder>()
   for player in players { all.extend([player.shoulder(-1), player.shoulder(1)]) }
   all

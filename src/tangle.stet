@@ -33,6 +33,10 @@ fn passes_over(a: Panel, b: Panel) -> Bool? {
 type Tangle { arms: [Arm; 8], meetings: [[Meeting; 8]; 8] = [[Meeting {}; 8]; 8] }
 
 fn Tangle.put(edit self, i: Int, arm: Arm) {
+  claim every j in 0..8 {
+    @arms[j] == if j == i { arm } else { (old @arms)[j] }
+  }
+
   @arms[i] = arm
   for j in 0..8 {
     if j == i { continue }
@@ -62,6 +66,9 @@ const setback_odds = 0.01
 // `poses[i]` lists the ways that arm `i` can reach its key.
 pub fn untangle(poses: [List<Arm>], edit rng: random.Rng) -> List<Arm>? {
   require poses.size == 8
+  claim if result is some(arms) {
+    arms.size == 8 and every i in 0..8 { poses[i].has(arms[i]) }
+  }
 
   if poses.any(choices => choices.is_empty()) { return none }
   var tangle = Tangle { arms: [poses[0][0]; 8] }

@@ -6,7 +6,7 @@ import ./chord { Chord }
 import ./keyboard { Key, Keyboard, plays, plays_in_any_order, share_out }
 import ./measures { marimba_height }
 import ./tangle
-import ./players { Player, Shoulder, shoulder_width }
+import ./players { Player, Shoulder, shoulder_at, shoulder_width }
 
 // `keys[i]` is the key that `arms[i]` plays. The arms are in the order of their shoulders.
 pub type Weave {
@@ -15,13 +15,35 @@ pub type Weave {
   pub readonly keys: List<Key>,
   pub readonly arms: List<Arm>,
 }
-  claim @arms.size == 8 and @keys.size == 8
+  claim @players.size == 4 and @arms.size == 8 and @keys.size == 8
+  claim every i in 0..8 { leaves(@arms[i], shoulder_at(@players, i)) }
+  claim every i in 0..8 { rests_on(@arms[i], @keyboard, @keys[i]) }
   claim every i in 0..8 {
     every j in 0..i { never_touch(@arms[i], @arms[j]) }
   }
 
+// Whether the arm's first crease is the whole of the shoulder's edge, on the wall.
+spec fn leaves(arm: Arm, shoulder: Shoulder) -> Bool {
+  edge = arm.shoulder()
+  edge.left + edge.right == 2000 * shoulder.x
+    and edge.right - edge.left == 1000 * shoulder_width
+    and edge.depth == 0
+    and edge.height == 1000 * shoulder.height
+}
+
+// Whether the mallet's head, which lies flat beyond the arm's last crease, has its center on the
+// spot where the key is struck.
+spec fn rests_on(arm: Arm, keyboard: Keyboard, key: Key) -> Bool {
+  neck = arm.mallet()
+  neck.left + neck.right == 2000 * keyboard.x(key)
+    and neck.depth + head_offset == 1000 * key.strike_depth()
+    and neck.height == 1000 * marimba_height
+}
+
 fn Weave.of(players: [Player], keyboard: Keyboard, keys: [Key], arms: [Arm]) -> Weave? {
-  require arms.size == 8 and keys.size == 8
+  require players.size == 4 and arms.size == 8 and keys.size == 8
+  proved require every i in 0..8 { leaves(arms[i], shoulder_at(players, i)) }
+  proved require every i in 0..8 { rests_on(arms[i], keyboard, keys[i]) }
   claim if result is some(weave) { weave.keys == keys }
 
   for i in 0..8 {
@@ -51,14 +73,28 @@ fn attempt(chord: Chord, edit rng: random.Rng) -> Weave? {
   claim if result is some(weave) { plays(weave.keys, chord) }
 
   band = players.band(edit rng)
-  shoulders = players.shoulders(band)
   var keys = copy share_out(chord, edit rng)[..]
   keyboard = Keyboard.around(keys)
   spec undealt = keys
-  if not deal(edit keys, shoulders, keyboard, edit rng) { return none }
+  if not deal(edit keys, players.shoulders(band), keyboard, edit rng) { return none }
   proof plays_in_any_order(undealt, keys, chord)
+  bend_arms(band, keyboard, keys, edit rng)
+}
 
-  choices = List.filled_by(8, i => poses(shoulders[i], keyboard, keys[i]))
+// Looks for a way to take each arm from its shoulder to the key that it was dealt.
+fn bend_arms(band: [Player], keyboard: Keyboard, keys: [Key], edit rng: random.Rng) -> Weave? {
+  require band.size == 4 and keys.size == 8
+  claim if result is some(weave) { weave.keys == keys }
+
+  shoulders = players.shoulders(band)
+  var choices = List<List<Arm>>()
+  for i in 0..8 {
+    invariant choices.size == i
+    invariant every j in 0..i { all_reach(choices[j], shoulders[j], keyboard, keys[j]) }
+
+    choices.push(poses(shoulders[i], keyboard, keys[i]))
+  }
+
   Weave.of(band, keyboard, keys, try tangle.untangle(choices, edit rng))
 }
 
@@ -104,9 +140,15 @@ const max_strip_length = 106 * mm
 const min_panel_depth = 9 * mm
 const min_fold_degrees = 20
 
+spec fn all_reach(arms: [Arm], shoulder: Shoulder, keyboard: Keyboard, key: Key) -> Bool {
+  every arm in arms { leaves(arm, shoulder) and rests_on(arm, keyboard, key) }
+}
+
 // Returns the ways that an arm can reach a key. Each panel falls at a multiple of ten degrees, so
 // the angles that are printed on the marks are round and exact.
 fn poses(shoulder: Shoulder, keyboard: Keyboard, key: Key) -> List<Arm> {
+  claim all_reach(result, shoulder, keyboard, key)
+
   start = crease(shoulder.x * mm, shoulder_width * mm, 0, shoulder.height * mm)
   depth = key.strike_depth() * mm - head_offset
   end = crease(keyboard.x(key) * mm, stick_width, depth, marimba_height * mm)
@@ -130,6 +172,8 @@ fn poses(shoulder: Shoulder, keyboard: Keyboard, key: Key) -> List<Arm> {
 
 // The wrist goes where the forearm's line from the elbow meets the stick's line from the mallet.
 fn pose(start: Section, end: Section, elbow_depth: Int, descents: [Int; 3]) -> Arm? {
+  claim if result is some(arm) { arm.shoulder() == start and arm.mallet() == end }
+
   (upper, fore, stick) = (slope(descents[0]), slope(descents[1]), slope(descents[2]))
   elbow_height = F64(start.height) - upper * F64(elbow_depth)
   shortfall = elbow_height - fore * F64(end.depth - elbow_depth) - F64(end.height)
