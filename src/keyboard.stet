@@ -2,7 +2,7 @@
 // marimba, each sharp is in line with its natural, and the bass is at the audience's right.
 import random
 import ./chord { Chord, Pitch }
-import ./measures { key_spacing, marimba_width }
+import ./measures { key_spacing, marimba_back, marimba_front, marimba_width }
 
 // A key's number counts semitones from C0.
 pub data Key { number: Size }
@@ -57,6 +57,12 @@ spec fn have_bass(keys: [Key], chord: Chord) -> Bool {
   }
 }
 
+pub spec fn are_within_four_octaves(keys: [Key]) -> Bool {
+  every low in keys {
+    every high in keys { high.number - low.number < 48 }
+  }
+}
+
 pub proof fn plays_in_any_order(keys: [Key], dealt: [Key], chord: Chord) {
   require plays(keys, chord) and is_permutation(dealt, keys)
   claim plays(dealt, chord)
@@ -65,6 +71,7 @@ pub proof fn plays_in_any_order(keys: [Key], dealt: [Key], chord: Chord) {
 // Returns eight keys from the four octaves above the bass, which comes first.
 pub fn share_out(chord: Chord, edit rng: random.Rng) -> [Key; 8] {
   claim plays(result, chord)
+  claim are_within_four_octaves(result)
 
   order = chord.shuffled(edit rng)
   var octaves: [Octave; 8] = [0; 8]
@@ -83,7 +90,7 @@ fn keys_in_order(chord: Chord, octaves: [Octave; 8]) -> [Key; 8] {
     every j in 0..i { result[i] != result[j] }
   }
 
-  claim every key in result { key.number >= result[0].number }
+  claim every key in result { 0 <= key.number - result[0].number < 48 }
   claim every i in 0..8 {
     result[i].pitch() == chord.notes[i % chord.notes.size].pitch()
   }
@@ -114,19 +121,39 @@ pub type Keyboard { first_column: Column }
 
 // Returns the keyboard that has these keys in its middle.
 pub fn Keyboard.around(keys: [Key]) -> Keyboard {
+  claim if are_within_four_octaves(keys) {
+    every key in keys { result.has(key) }
+  }
+
   columns = keys.map(key => key.column())
   low = columns.min() else panic("there are keys")
   high = columns.max() else panic("there are keys")
   Keyboard { first_column: low - (column_count - (high - low + 1)) / 2 }
 }
 
+pub fn Keyboard.has(self, key: Key) -> Bool { 0 <= key.column() - @first_column < column_count }
+
 // Returns every key, from the lowest.
 pub fn Keyboard.keys(self) -> List<Key> {
   piano = List.filled_by(108, number => Key { number })
-  piano.filter(key => 0 <= key.column() - @first_column < column_count)
+  piano.filter(key => @has(key))
 }
 
 // Returns the x of the key's middle.
 pub fn Keyboard.x(self, key: Key) -> Int {
   marimba_width / 2 + key_spacing * (column_count / 2 - (key.column() - @first_column))
+}
+
+// A mallet's head is a little over 5 mm across. These two say that it can't hang off the marimba,
+// or lie on another, and they don't depend on how the keys are laid out.
+pub proof fn is_struck_on_the_marimba(keyboard: Keyboard, key: Key) {
+  require keyboard.has(key)
+  claim 3 <= keyboard.x(key) <= marimba_width - 3
+  claim marimba_back + 3 <= key.strike_depth() <= marimba_front - 3
+}
+
+pub proof fn are_struck_apart(keyboard: Keyboard, a: Key, b: Key) {
+  require a != b
+  claim (keyboard.x(a) - keyboard.x(b)).abs() >= 6
+    or (a.strike_depth() - b.strike_depth()).abs() >= 6
 }

@@ -16,6 +16,7 @@ pub type Weave {
   pub readonly arms: List<Arm>,
 }
   claim @players.size == 4 and @arms.size == 8 and @keys.size == 8
+  claim every key in @keys { @keyboard.has(key) }
   claim every i in 0..8 { leaves(@arms[i], shoulder_at(@players, i)) }
   claim every i in 0..8 { rests_on(@arms[i], @keyboard, @keys[i]) }
   claim every i in 0..8 {
@@ -42,6 +43,7 @@ spec fn rests_on(arm: Arm, keyboard: Keyboard, key: Key) -> Bool {
 
 fn Weave.of(players: [Player], keyboard: Keyboard, keys: [Key], arms: [Arm]) -> Weave? {
   require players.size == 4 and arms.size == 8 and keys.size == 8
+  proved require every key in keys { keyboard.has(key) }
   proved require every i in 0..8 { leaves(arms[i], shoulder_at(players, i)) }
   proved require every i in 0..8 { rests_on(arms[i], keyboard, keys[i]) }
   claim if result is some(weave) { weave.keys == keys }
@@ -84,6 +86,7 @@ fn attempt(chord: Chord, edit rng: random.Rng) -> Weave? {
 // Looks for a way to take each arm from its shoulder to the key that it was dealt.
 fn bend_arms(band: [Player], keyboard: Keyboard, keys: [Key], edit rng: random.Rng) -> Weave? {
   require band.size == 4 and keys.size == 8
+  proved require every key in keys { keyboard.has(key) }
   claim if result is some(weave) { weave.keys == keys }
 
   shoulders = players.shoulders(band)
