@@ -1,13 +1,15 @@
 // Builds the model from a sheet, and reports the rules in NOTES.md that it breaks.
 import vectors { vec2, vec3 }
+import ./chord_book { semitones }
 import ./paper { Cutout, Flat, Solid, middle, place_of }
-import ./shapes { area, box_gap, come_within, crosses_itself, crossing, extent, is_inside }
+import ./shapes { area, box_gap, come_within, crosses_itself, crossing, extent, is_inside, sides }
 
 pub type Fault =
   | pieces_collide_on_sheet
   | wall_falls_apart
   | tab_is_unmatched
   | tab_misses_its_place
+  | arm_is_off_its_shoulder
   | arms_touch
   | arm_hits_the_frame
   | arm_is_not_woven
@@ -15,8 +17,8 @@ pub type Fault =
   | falls_over
   | light_is_blocked
 
-// `pitches` are the chord's, in semitones above C, with the bass first.
-pub fn faults(svg: Str, pitches: [Int]) -> List<Fault> {
+// `notes` are the chord's, as they have to be printed, with the bass first.
+pub fn faults(svg: Str, notes: [Text]) -> List<Fault> {
   pieces = paper.build(svg)
   arms = pieces[4..]
   Fault.all.filter(fault => not match fault {
@@ -24,10 +26,11 @@ pub fn faults(svg: Str, pitches: [Int]) -> List<Fault> {
     :wall_falls_apart => is_in_one_piece(pieces[0])
     :tab_is_unmatched => labels_match(pieces)
     :tab_misses_its_place => tabs_land(pieces)
+    :arm_is_off_its_shoulder => arms_leave_shoulders(pieces[0], arms)
     :arms_touch => arms_are_apart(arms)
     :arm_hits_the_frame => arms_clear_frame(pieces)
     :arm_is_not_woven => arms.size == 8 and arms.all(arm => is_woven(arm, arms))
-    :wrong_notes => plays(pieces[1], pitches)
+    :wrong_notes => plays(pieces[1], notes)
     :falls_over => stands(pieces)
     :light_is_blocked => throws_light(pieces, paper.torch(svg))
   })
@@ -97,6 +100,21 @@ fn tabs_land(pieces: [Cutout]) -> Bool {
   true
 }
 
+// Each player has two arms, and each of those is hinged along an edge of the hole.
+fn arms_leave_shoulders(wall: Cutout, arms: [Cutout]) -> Bool {
+  hinges = arms.map(arm => (arm.position(arm.creases[0].from), arm.position(arm.creases[0].to)))
+  wall.holes().all(hole => {
+    edges = sides(hole.map(p => wall.position(p)))
+    hinges.count(hinge => edges.any(edge => are_same_line(hinge, edge))) == 2
+  })
+}
+
+fn are_same_line(a: (Solid, Solid), b: (Solid, Solid)) -> Bool {
+  forward = max((a.0 - b.0).length(), (a.1 - b.1).length())
+  backward = max((a.0 - b.1).length(), (a.1 - b.0).length())
+  min(forward, backward) < 0.05
+}
+
 // Returns an arm's three panels, and then its mallet's head.
 fn faces(arm: Cutout) -> List<List<Solid>> {
   var flat = List.filled_by(3, i => {
@@ -149,32 +167,49 @@ fn middle_line(arm: Cutout) -> List<(Solid, Solid)> {
   List.filled_by(3, i => (joints[i], joints[i + 1]))
 }
 
-// Works out each key's pitch from the pattern of the sharps, as a player would.
-fn plays(marimba: Cutout, pitches: [Int]) -> Bool {
-  divide = marimba.keys.map(key => extent(key).1.y).min() else return false
+// The mallets sound the chord with its bass lowest, and each one's label has its key's note and
+// octave. The bass is in octave 2.
+fn plays(marimba: Cutout, notes: [Text]) -> Bool {
+  strikes = struck_keys(marimba) else return false
+  if strikes.size != 8 { return false }
+  for strike in strikes {
+    note = notes.first_where(note => semitones(note) == strike.pitch) else return false
+    if strike.label != "{note}{2 + strike.octave - strikes[0].octave}" { return false }
+  }
+
+  strikes[0].pitch == semitones(notes[0])
+    and notes.all(note => strikes.any(strike => strike.pitch == semitones(note)))
+}
+
+// `octave` goes up by one at each C on the keyboard.
+data Strike { label: Text, pitch: Int, octave: Int }
+
+// Returns the keys that have a place wholly on them, from the lowest. It works out each key's pitch
+// from the pattern of the sharps, as a player would.
+fn struck_keys(marimba: Cutout) -> List<Strike>? {
+  divide = try marimba.keys.map(key => extent(key).1.y).min()
   naturals = marimba.keys.filter(key => middle(key).y < divide).sorted_by(key => -middle(key).x)
   sharps = marimba.keys.filter(key => middle(key).y > divide)
   above =
     naturals.map(key => sharps.find_where(sharp => (middle(sharp).x - middle(key).x).abs() < 0.1))
   pattern = above.map(sharp => if sharp is none { "-" } else { "#" }).join("")
-  first_c = pattern.find_bytes("##-###-##-###-##-###-") else return false
+  first_c = try pattern.find_bytes("##-###-##-###-##-###-")
 
-  var struck = List<Int>()
+  var strikes = List<Strike>()
   for i, natural in naturals {
     pitch = [0, 2, 4, 5, 7, 9, 11][(i - first_c).floor_mod(7)]
-    if is_struck(marimba, natural, pitch) { struck.push(pitch) }
-    if above[i] is some(at) and is_struck(marimba, sharps[at], pitch + 1) { struck.push(pitch + 1) }
+    octave = (i - first_c).floor_div(7)
+    if label_on(marimba, natural) is some(label) { strikes.push(Strike { label, pitch, octave }) }
+    if above[i] is some(at) and label_on(marimba, sharps[at]) is some(label) {
+      strikes.push(Strike { label, pitch: pitch + 1, octave })
+    }
   }
 
-  struck.size == 8 and struck[0] == pitches[0] and Set.of(struck) == Set.of(pitches)
+  strikes
 }
 
-// Whether a place lies wholly on this key, and has the right note on its label.
-fn is_struck(marimba: Cutout, key: [Flat], pitch: Int) -> Bool {
-  place =
-    marimba.places.first_where(place => place.corners.all(p => is_inside(p, key))) else return false
-  letter = "C.D.EF.G.A.B".find(place.label[0]) else return false
-  letter + place.label.count("♯") - place.label.count("♭") == pitch
+fn label_on(marimba: Cutout, key: [Flat]) -> Text? {
+  marimba.places.first_where(place => place.corners.all(p => is_inside(p, key)))?.label
 }
 
 // Every piece of the frame rests on the table, and the model has to tilt by 20 degrees to fall.

@@ -32,8 +32,7 @@ pub fn survey(chords: [Entry]) -> u8 {
 fn inspect(entry: Entry) -> Finding {
   held = chord.parse(entry.text) catch _ { panic("the survey's chords can be read") }
   svg = sheet(held)
-  pitches = entry.keys.map(key => chord_book.semitones(key))
-  Finding { faults: inspector.faults(svg, pitches), weave: joints(svg) }
+  Finding { faults: inspector.faults(svg, entry.keys), weave: joints(svg) }
 }
 
 // Lists where every arm's creases are in the model, to the nearest millimeter.
