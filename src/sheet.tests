@@ -63,3 +63,25 @@ test "the inspector notices an arm that isn't on a shoulder" {
   square = before + "class='cut' points='16,-10 28,-10 28,-75 16,-75'" + after
   expect faults_of(square, "C E G") == [:arm_is_off_its_shoulder]
 }
+
+fn swapped(svg: Str, a: Str, b: Str) -> Text {
+  svg.split_text(a).map(part => part.replace(b, a)).join(b)
+}
+
+test "the inspector folds by the dashes and the legend that a person sees" {
+  svg = sheet(chords.parse("C"))
+  (mountain, valley) = ("dasharray='1.6 0.5 0.3 0.5'", "dasharray='0.5 0.5'")
+  for wrong in [svg.replace(valley, mountain), swapped(svg, "▲ mountain", "▼ valley")] {
+    found = faults_of(wrong, "C E G")
+    expect found.has(:fold_marks_mislead) and found.has(:arm_hits_the_frame)
+  }
+
+  // These sheets still fold up, for a reader who's careful.
+  for wrong in [
+    swapped(svg, mountain, valley),
+    first_replaced(svg, ">▲", ">▼"),
+    svg.replace("stroke-width='0.25'", "stroke-width='0.01'"),
+  ] {
+    expect faults_of(wrong, "C E G") == [:fold_marks_mislead]
+  }
+}

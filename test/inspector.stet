@@ -1,11 +1,17 @@
 // Builds the model from a sheet, and reports the rules in NOTES.md that it breaks.
 import vectors { vec2, vec3 }
 import ./chord_book { semitones }
-import ./paper { Cutout, Flat, Solid, middle, place_of }
-import ./shapes { area, box_gap, come_within, crosses_itself, crossing, extent, is_inside, sides }
+import ./legend { is_conventional, read_legend }
+import ./paper { Cutout, place_of }
+import ./picture { Group }
+import ./shapes {
+  Flat, Solid, area, box_gap, come_within, crosses_itself, crossing, extent, is_inside, middle,
+  sides,
+}
 
 pub type Fault =
   | pieces_collide_on_sheet
+  | fold_marks_mislead
   | wall_falls_apart
   | tab_is_unmatched
   | tab_misses_its_place
@@ -19,10 +25,12 @@ pub type Fault =
 
 // `notes` are the chord's, as they have to be printed, with the bass first.
 pub fn faults(svg: Str, notes: [Text]) -> List<Fault> {
-  pieces = paper.build(svg)
+  sheet = picture.groups(svg)
+  pieces = paper.build(sheet)
   arms = pieces[4..]
   Fault.all.filter(fault => not match fault {
     :pieces_collide_on_sheet => can_be_cut_out(pieces)
+    :fold_marks_mislead => folds_are_clear(sheet, pieces)
     :wall_falls_apart => is_in_one_piece(pieces[0])
     :tab_is_unmatched => labels_match(pieces)
     :tab_misses_its_place => tabs_land(pieces)
@@ -45,6 +53,13 @@ fn can_be_cut_out(pieces: [Cutout]) -> Bool {
   }
 
   true
+}
+
+// The folding that `paper` does takes the legend's word about angles, so that has to be there too.
+fn folds_are_clear(sheet: [Group], pieces: [Cutout]) -> Bool {
+  is_conventional(read_legend(sheet))
+    and sheet.any(group => group.says("Angles are from flat"))
+    and pieces.all(piece => piece.creases.all(crease => crease.is_legible))
 }
 
 // Simple loops that keep clear of each other and of the edge can't cut anything else loose.

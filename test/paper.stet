@@ -1,12 +1,10 @@
 // Reads a printed sheet back, and folds and glues it by its marks, as a person would. It shares no
 // code with the program. In the model, x runs right, y down and z away from the audience.
-import vectors { Vec2, Vec3, vec2, vec3 }
+import vectors { Vec3, vec2, vec3 }
+import ./legend { Crease, FoldKind, read_creases, read_legend }
+import ./picture { Group, Mark, attribute, between, number }
+import ./shapes { Flat, Solid, is_inside, middle }
 
-pub type Flat = Vec2<F64>
-pub type Solid = Vec3<F64>
-
-// `sign` is 1 for a mountain fold and -1 for a valley.
-pub data Crease { from: Flat, to: Flat, sign: F64, degrees: F64 = 90.0 }
 pub data Patch { label: Text, corners: List<Flat> }
 
 // Every point is in the sheet's millimeters. `anchor` is on the face that folding leaves still.
@@ -24,15 +22,10 @@ pub data Cutout {
 pub fn Cutout.outline(self) -> [Flat] { @cuts[@cuts.size - 1] }
 pub fn Cutout.holes(self) -> [List<Flat>] { @cuts[..@cuts.size - 1] }
 
-pub fn middle(corners: [Flat]) -> Flat {
-  var sum = vec2(0.0, 0.0)
-  for corner in corners { sum += corner }
-  sum * (1.0 / F64(corners.size))
-}
-
 // Returns the pieces in their places: the wall, the marimba, the two ends and then the arms.
-pub fn build(svg: Str) -> List<Cutout> {
-  var pieces = read_pieces(svg)
+pub fn build(sheet: [Group]) -> List<Cutout> {
+  legend = read_legend(sheet)
+  var pieces = sheet.filter_map(group => read_piece(group, legend))
   for i in [2, 3, 1] {
     pieces[i].anchor = middle(if i == 1 { pieces[i].keys[0] } else { pieces[i].places[0].corners })
     pieces[i].motion = motion_onto(pieces[i], place_of(pieces, pieces[i].tabs[0].label))
@@ -127,56 +120,33 @@ fn motion_onto(piece: Cutout, place: [Solid]) -> Motion {
 
 // Returns how far behind the wall the instructions put the torch, and how high.
 pub fn torch(svg: Str) -> (F64, F64) {
-  (
-    10.0 * number(between(svg, "a torch ", " cm")),
-    10.0 * number(between(svg, "the wall and ", " cm")),
-  )
+  behind = between(svg, "a torch ", " cm behind the wall") else panic("the torch has no distance")
+  up = between(svg, "the wall and ", " cm up") else panic("the torch has no height")
+  (10.0 * number(behind), 10.0 * number(up))
 }
 
-fn read_pieces(svg: Str) -> List<Cutout> {
-  var pieces = List<Cutout>(), shift = vec2(0.0, 0.0), turn = vec2(1.0, 0.0), is_in_piece = false
-  lines = svg.lines()
-  for i, line in lines {
-    if line == "</g>" { is_in_piece = false }
-    if line.starts_with("<g id=") {
-      is_in_piece = true
-      pieces.push(Cutout { name: between(line, "id='", "'") })
-      shift = pair(between(line, "translate(", ")"))
-      angle = number(between(line, "rotate(", ")")).to_radians()
-      turn = vec2(angle.cos(), angle.sin())
-    }
-
-    if not line.contains(" class='") or not is_in_piece { continue }
-    corners = between(line, "points='", "'").words().map(word => shift + pair(word).rotate(turn))
-    label = if lines[i + 1].starts_with("<text") { between(lines[i + 1], "'>", "<") } else { "" }
-    edit piece = pieces[pieces.size - 1]
-    match between(line, "class='", "'") {
-      "cut" => piece.cuts.push(corners)
-      "key" => piece.keys.push(corners)
-      "tab" => piece.tabs.push(Patch { label, corners })
-      "place" => piece.places.push(Patch { label, corners })
-      "mountain" => piece.creases.push(crease(corners, 1.0, label, "▲"))
-      "valley" => piece.creases.push(crease(corners, -1.0, label, "▼"))
-      else => panic("the sheet has an unknown mark")
+fn read_piece(group: Group, legend: [FoldKind]) -> Cutout? {
+  if group.name.is_empty() { return none }
+  var piece = Cutout { name: group.name, creases: read_creases(group, legend) }
+  for mark in group.marks {
+    match attribute(mark.element, "class") else "" {
+      "cut" => piece.cuts.push(mark.points)
+      "key" => piece.keys.push(mark.points)
+      "tab" => piece.tabs.push(read_patch(mark, group))
+      "place" => piece.places.push(read_patch(mark, group))
+      else => {}
     }
   }
 
-  pieces
+  piece
 }
 
-fn crease(ends: [Flat], sign: F64, label: Str, symbol: Str) -> Crease {
-  degrees = if label.is_empty() { 90.0 } else { number(between(label, symbol, "°")) }
-  Crease { from: ends[0], to: ends[1], sign, degrees }
-}
+// A patch's label is whatever is written on it.
+fn read_patch(patch: Mark, piece: Group) -> Patch {
+  var label = ""
+  for mark in piece.marks {
+    if mark.shape is :words(words) and is_inside(mark.points[0], patch.points) { label.add(words) }
+  }
 
-fn between(line: Str, before: Str, after: Str) -> Str {
-  (_, some(rest)) = line.cut_text(before) else panic("the sheet lacks a mark")
-  rest.cut_text(after).0
-}
-
-fn number(text: Str) -> F64 { text.to_float() else panic("the sheet has a bad number") }
-
-fn pair(text: Str) -> Flat {
-  (x, some(y)) = text.cut(',') else panic("the sheet has a bad point")
-  vec2(number(x), number(y))
+  Patch { label, corners: patch.points }
 }

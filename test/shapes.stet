@@ -1,5 +1,19 @@
 // Plain geometry for inspecting a model.
-import ./paper { Flat, Solid }
+import vectors { Vec2, Vec3, vec2 }
+
+pub type Flat = Vec2<F64>
+pub type Solid = Vec3<F64>
+
+pub fn middle(corners: [Flat]) -> Flat {
+  var sum = vec2(0.0, 0.0)
+  for corner in corners { sum += corner }
+  sum * (1.0 / F64(corners.size))
+}
+
+pub fn distance_to_segment(p: Flat, from: Flat, to: Flat) -> F64 {
+  along = to - from
+  (p - from.mix(to, ((p - from).dot(along) / along.dot(along)).clamp(0.0, 1.0))).length()
+}
 
 // Returns each side of a closed loop.
 pub fn sides<T: Copy>(corners: [T]) -> List<(T, T)> {

@@ -5,6 +5,7 @@ import /src/sheet { sheet }
 import ./chord_book { Entry }
 import ./inspector
 import ./paper
+import ./picture
 
 data Finding { faults: List<inspector.Fault>, weave: Text }
 
@@ -38,7 +39,7 @@ fn inspect(entry: Entry) -> Finding {
 // Lists where every arm's creases are in the model, to the nearest millimeter.
 fn joints(svg: Str) -> Text {
   var text = ""
-  for arm in paper.build(svg)[4..] {
+  for arm in paper.build(picture.groups(svg))[4..] {
     for crease in arm.creases { text.add("{arm.position(crease.from).map(x => x.round())}") }
   }
 
