@@ -17,6 +17,9 @@ test "the sheet folds into a model that keeps every rule" {
     ("E F", "E F"),
     ("C A B", "C A B"),  // This had no weave when each octave held just two keys.
     ("B C D E F G A Eb", "B C D E F G A E♭"),
+    // In each of these, arm 8 goes under another only at the very end of its stick.
+    ("Ab A C C# D F G", "A♭ A C C♯ D F G"),
+    ("B D Eb F# G A Bb", "B D E♭ F♯ G A B♭"),
     ("Cb B# E#", "B C F"),
   )
   expect faults_of(sheet(chords.parse(text)), notes) == []

@@ -1,17 +1,83 @@
 // Picks a pose for each of eight arms, so that none touch and each goes over one arm and under
 // another. The method is simulated annealing.
 import random
-import ./arm { Arm, Panel, are_clear }
+import ./arm { Arm, Panel, Section, are_clear }
+
+// Whether each arm goes over one arm, and under a different one.
+pub spec fn are_woven(arms: [Arm]) -> Bool {
+  every i in 0..arms.size { is_threaded(arms, i) }
+}
+
+spec fn is_threaded(arms: [Arm], i: Int) -> Bool {
+  any low in 0..arms.size {
+    any high in 0..arms.size {
+      low != i
+        and high != i
+        and low != high
+        and is_over(arms[i], arms[low])
+        and is_over(arms[high], arms[i])
+    }
+  }
+}
+
+spec fn is_over(a: Arm, b: Arm) -> Bool {
+  any p in a.panels {
+    any q in b.panels { covers(p, q) }
+  }
+}
+
+// Whether some of `a` hides some of `b`, seen from above.
+spec fn covers(a: Panel, b: Panel) -> Bool {
+  any depth in max(a.near.depth, b.near.depth)..=min(a.far.depth, b.far.depth) {
+    is_on_top(a.at(depth), b.at(depth))
+  }
+}
+
+spec fn is_on_top(a: Section, b: Section) -> Bool {
+  a.left < b.right and b.left < a.right and a.height >= b.height
+}
+
+// The search below would be content with an arm that goes over and under the same one, and crosses
+// no other. This check isn't.
+pub fn all_weave(arms: [Arm]) -> Bool {
+  claim if result { are_woven(arms) }
+
+  for i in 0..arms.size {
+    if not weaves(arms, i) { return false }
+  }
+
+  true
+}
+
+fn weaves(arms: [Arm], i: Int) -> Bool {
+  require 0 <= i < arms.size
+  claim if result { is_threaded(arms, i) }
+
+  for low in 0..arms.size {
+    if low == i or not goes_over(arms[i], arms[low]) { continue }
+    for high in 0..arms.size {
+      if high != i and high != low and goes_over(arms[high], arms[i]) { return true }
+    }
+  }
+
+  false
+}
+
+// If two middle lines meet just where one of them ends, only one of these calls sees them cross.
+fn goes_over(a: Arm, b: Arm) -> Bool { meeting(a, b).goes_over or meeting(b, a).goes_under }
 
 // How one arm passes another. Two arms that cross twice can go both over and under.
 pub data Meeting { is_clear: Bool = true, goes_over: Bool = false, goes_under: Bool = false }
 
 pub fn meeting(a: Arm, b: Arm) -> Meeting {
+  claim if result.goes_over { is_over(a, b) }
+  claim if result.goes_under { is_over(b, a) }
+
   var found = Meeting { is_clear: are_clear(a, b) }
   for p in a.panels {
     for q in b.panels {
-      is_over = passes_over(p, q) else continue
-      if is_over { found.goes_over = true } else { found.goes_under = true }
+      is_higher = passes_over(p, q) else continue
+      if is_higher { found.goes_over = true } else { found.goes_under = true }
     }
   }
 
@@ -20,6 +86,9 @@ pub fn meeting(a: Arm, b: Arm) -> Meeting {
 
 // Whether `a` is the higher where two panels' middle lines cross, or none if they don't cross.
 fn passes_over(a: Panel, b: Panel) -> Bool? {
+  claim if result == true { covers(a, b) }
+  claim if result == false { covers(b, a) }
+
   near = max(a.near.depth, b.near.depth)
   far = min(a.far.depth, b.far.depth)
   if near >= far { return none }
@@ -27,7 +96,9 @@ fn passes_over(a: Panel, b: Panel) -> Bool? {
   far_lead = a.at(far).middle() - b.at(far).middle()
   if (near_lead < 0) == (far_lead < 0) { return none }
   depth = near + (far - near) * near_lead / (near_lead - far_lead)
-  a.at(depth).height > b.at(depth).height
+  (mine, theirs) = (a.at(depth), b.at(depth))
+  if mine.right <= theirs.left or theirs.right <= mine.left { return none }
+  mine.height > theirs.height
 }
 
 type Tangle { arms: [Arm; 8], meetings: [[Meeting; 8]; 8] = [[Meeting {}; 8]; 8] }

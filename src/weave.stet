@@ -5,7 +5,7 @@ import ./arm { Arm, Joint, Section, are_clear, mm, never_touch }
 import ./chord { Chord }
 import ./keyboard { Key, Keyboard, plays, plays_in_any_order, share_out }
 import ./measures { marimba_height }
-import ./tangle
+import ./tangle { all_weave, are_woven }
 import ./players { Player, Shoulder, shoulder_at, shoulder_width }
 
 // `keys[i]` is the key that `arms[i]` plays. The arms are in the order of their shoulders.
@@ -22,6 +22,7 @@ pub type Weave {
   claim every i in 0..8 {
     every j in 0..i { never_touch(@arms[i], @arms[j]) }
   }
+  claim are_woven(@arms)
 
 // Whether the arm's first crease is the whole of the shoulder's edge, on the wall.
 spec fn leaves(arm: Arm, shoulder: Shoulder) -> Bool {
@@ -54,6 +55,7 @@ fn Weave.of(players: [Player], keyboard: Keyboard, keys: [Key], arms: [Arm]) -> 
     }
   }
 
+  if not all_weave(arms) { return none }
   Weave { players, keyboard, keys, arms }
 }
 

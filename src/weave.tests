@@ -37,3 +37,11 @@ test "arms that touch are refused" {
     else panic("some pose touches another arm")
   expect Weave.of(weave.players, weave.keyboard, weave.keys, arms) is none
 }
+
+test "arms that go over and under each other aren't woven without a third" {
+  arms = for_chord(chords.parse(each(samples))).arms
+  expect all_weave(arms)
+  for i, a in arms {
+    for b in arms[..i] { expect not all_weave([a, b]) }
+  }
+}

@@ -162,19 +162,21 @@ fn arms_clear_frame(pieces: [Cutout]) -> Bool {
   })
 }
 
+// Going over and under the same arm isn't enough.
 fn is_woven(arm: Cutout, arms: [Cutout]) -> Bool {
-  var goes_over = false, goes_under = false
+  var below = List<Text>(), above = List<Text>()
   for other in arms {
     if other.name == arm.name { continue }
     for a in middle_line(arm) {
       for b in middle_line(other) {
         (s, t) = crossing((a.0.xz(), a.1.xz()), (b.0.xz(), b.1.xz())) else continue
-        if a.0.mix(a.1, s).y < b.0.mix(b.1, t).y { goes_over = true } else { goes_under = true }
+        is_higher = a.0.mix(a.1, s).y < b.0.mix(b.1, t).y
+        if is_higher { below.push(other.name) } else { above.push(other.name) }
       }
     }
   }
 
-  goes_over and goes_under
+  below.any(one => above.any(another => one != another))
 }
 
 fn middle_line(arm: Cutout) -> List<(Solid, Solid)> {
