@@ -54,17 +54,18 @@ pub fn diagram(strips: [Strip]) -> Html {
     art.add(svg.outlined(strip.key_place().shape.map(p => p * scale), strip.ink))
   }
 
-  for strip in strips {
-    for panel in strip.arm.panels { art.add(ribbon(strip, panel.near, panel.far, 0.0)) }
-  }
+  for strip in strips { art.add(ribbon(strip, 0, strip.arm.mallet().depth)) }
 
-  // No arm is simply on top, so the higher ones are drawn again wherever two overlap.
+  // No arm is simply on top, so the higher ones are drawn again wherever two overlap. Each layer
+  // starts a little further back than the one below it, to hide that one's seam.
   for depth in 0..marimba_front * mm by slice_depth {
     var slices = strips.filter_map(strip => slice(strip, depth))
     slices.sort_by(slice => slice.near.height + slice.far.height)
-    for i, upper in slices {
-      if not slices[..i].any(lower => overlap(upper, lower)) { continue }
-      art.add(ribbon(strips[upper.number - 1], upper.near, upper.far, 0.08))
+    for i in 0..slices.size {
+      below = slices[..i].filter(lower => overlap(slices[i], lower))
+      slices[i].layer = 1 + (below.map(lower => lower.layer).max() else continue)
+      from = max(0, depth - slices[i].layer * seam_depth)
+      art.add(ribbon(strips[slices[i].number - 1], from, slices[i].far.depth))
     }
   }
 
@@ -78,8 +79,10 @@ pub fn diagram(strips: [Strip]) -> Html {
 }
 
 const slice_depth = mm
+const seam_depth = mm / 4
 
-data Slice { number: Int, near: Section, far: Section }
+// `layer` is 0 for a slice that has no other under it.
+data Slice { number: Int, near: Section, far: Section, layer: Int = 0 }
 
 fn slice(strip: Strip, depth: Int) -> Slice? {
   end = strip.arm.mallet().depth
@@ -97,11 +100,17 @@ fn overlap(a: Slice, b: Slice) -> Bool {
     and min(b.near.left, b.far.left) - reach < max(a.near.right, a.far.right)
 }
 
-// Draws part of an arm, with black edges. Its color runs on by `bleed`, to hide the seams.
-fn ribbon(strip: Strip, near: Section, far: Section, bleed: F64) -> Html {
-  left = [from_above(near.left, near.depth), from_above(far.left, far.depth)]
-  right = [from_above(near.right, near.depth), from_above(far.right, far.depth)]
-  more = (left[1] - left[0]).normalize_or_zero() * bleed
-  face = filled([left[0] - more, right[0] - more, right[1] + more, left[1] + more], strip.ink)
-  "{face}{svg.line(left)}{svg.line(right)}"
+// Draws the part of an arm that's between two depths, with black edges.
+fn ribbon(strip: Strip, from: Int, to: Int) -> Html {
+  creases = strip.arm.panels.map(panel => panel.far).filter(crease => from < crease.depth < to)
+  sections = [strip.arm.at(from)] + creases + [strip.arm.at(to)]
+  left = sections.map(section => from_above(section.left, section.depth))
+  right = sections.map(section => from_above(section.right, section.depth))
+  var art = filled(left + right.reversed(), strip.ink)
+  for i in 1..sections.size {
+    art.add(svg.line(left[i - 1..=i]))
+    art.add(svg.line(right[i - 1..=i]))
+  }
+
+  art
 }

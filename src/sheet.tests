@@ -20,6 +20,7 @@ test "the sheet folds into a model that keeps every rule" {
     // In each of these, arm 8 goes under another only at the very end of its stick.
     ("Ab A C C# D F G", "A♭ A C C♯ D F G"),
     ("B D Eb F# G A Bb", "B D E♭ F♯ G A B♭"),
+    ("Ab", "A♭ C E♭"),  // Three arms meet, and the middle one used to show through in the diagram.
     ("Cb B# E#", "B C F"),
   )
   expect faults_of(sheet(chords.parse(text)), notes) == []
@@ -86,5 +87,21 @@ test "the inspector folds by the dashes and the legend that a person sees" {
     svg.replace("stroke-width='0.25'", "stroke-width='0.01'"),
   ] {
     expect faults_of(wrong, "C E G") == [:fold_marks_mislead]
+  }
+}
+
+test "the inspector notices a diagram that isn't the model" {
+  svg = sheet(chords.parse("C"))
+  (before, some(rest)) = svg.cut_text(">above</text>\n") else panic("there's a diagram")
+  (diagram, some(after)) = rest.cut_text("</g>") else panic("it ends")
+
+  // With its marks in the opposite order, every crossing has the lower arm on top.
+  upside_down = diagram.lines().reversed().join("\n") + "\n"
+  for wrong in [
+    upside_down,
+    swapped(diagram, ">3<", ">4<"),
+    swapped(diagram, "#ff9626", "#58b4ff"),
+  ] {
+    expect faults_of("{before}>above</text>\n{wrong}</g>{after}", "C E G") == [:diagram_misleads]
   }
 }

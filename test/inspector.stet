@@ -1,6 +1,7 @@
 // Builds the model from a sheet, and reports the rules in NOTES.md that it breaks.
 import vectors { vec2, vec3 }
 import ./chord_book { semitones }
+import ./diagram { shows_the_weave }
 import ./legend { is_conventional, read_legend }
 import ./paper { Cutout, place_of }
 import ./picture { Group }
@@ -19,6 +20,7 @@ pub type Fault =
   | arms_touch
   | arm_hits_the_frame
   | arm_is_not_woven
+  | diagram_misleads
   | wrong_notes
   | falls_over
   | light_is_blocked
@@ -38,6 +40,7 @@ pub fn faults(svg: Str, notes: [Text]) -> List<Fault> {
     :arms_touch => arms_are_apart(arms)
     :arm_hits_the_frame => arms_clear_frame(pieces)
     :arm_is_not_woven => arms.size == 8 and arms.all(arm => is_woven(arm, arms))
+    :diagram_misleads => shows_the_weave(sheet, arms)
     :wrong_notes => plays(pieces[1], notes)
     :falls_over => stands(pieces)
     :light_is_blocked => throws_light(pieces, paper.torch(svg))
@@ -92,15 +95,11 @@ fn labels_match(pieces: [Cutout]) -> Bool {
       }
 
       inner = place.corners.map(p => p.mix(middle(place.corners), 0.02))
-      if not inner.all(p => is_on_paper(piece, p)) { return false }
+      if not inner.all(p => piece.has_paper_at(p)) { return false }
     }
   }
 
   Set.of(tabs.map(tab => copy tab.label)).size == places.size and tabs.size == places.size
-}
-
-fn is_on_paper(piece: Cutout, p: Flat) -> Bool {
-  is_inside(p, piece.outline()) and not piece.holes().any(hole => is_inside(p, hole))
 }
 
 fn tabs_land(pieces: [Cutout]) -> Bool {
@@ -254,7 +253,7 @@ fn center_of_mass(pieces: [Cutout]) -> Solid {
     for y in 0..297 by 3 {
       for x in 0..210 by 3 {
         p = vec2(F64(x), F64(y))
-        if p.min(low) != low or p.max(high) != high or not is_on_paper(piece, p) { continue }
+        if p.min(low) != low or p.max(high) != high or not piece.has_paper_at(p) { continue }
         sum += piece.position(p)
         count += 1.0
       }

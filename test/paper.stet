@@ -5,7 +5,7 @@ import ./legend { Crease, FoldKind, read_creases, read_legend }
 import ./picture { Group, Mark, attribute, between, number }
 import ./shapes { Flat, Solid, is_inside, middle }
 
-pub data Patch { label: Text, corners: List<Flat> }
+pub data Patch { label: Text, corners: List<Flat>, ink: Text }
 
 // Every point is in the sheet's millimeters. `anchor` is on the face that folding leaves still.
 pub data Cutout {
@@ -21,6 +21,10 @@ pub data Cutout {
 
 pub fn Cutout.outline(self) -> [Flat] { @cuts[@cuts.size - 1] }
 pub fn Cutout.holes(self) -> [List<Flat>] { @cuts[..@cuts.size - 1] }
+
+pub fn Cutout.has_paper_at(self, p: Flat) -> Bool {
+  is_inside(p, @outline()) and not @holes().any(hole => is_inside(p, hole))
+}
 
 // Returns the pieces in their places: the wall, the marimba, the two ends and then the arms.
 pub fn build(sheet: [Group]) -> List<Cutout> {
@@ -148,5 +152,5 @@ fn read_patch(patch: Mark, piece: Group) -> Patch {
     if mark.shape is :words(words) and is_inside(mark.points[0], patch.points) { label.add(words) }
   }
 
-  Patch { label, corners: patch.points }
+  Patch { label, corners: patch.points, ink: patch.ink() }
 }
