@@ -60,11 +60,14 @@ test "the inspector notices a key that's labeled with the wrong octave or spelli
   expect faults_of(svg.replace(">F♯", ">G♭"), "D F♯ A") == [:wrong_notes]
 }
 
-test "the inspector notices an arm that isn't on a shoulder" {
-  svg = sheet(chords.parse("C"))
-  (before, some(rest)) = svg.cut_text("class='cut' points='") else panic("there's a hole")
+fn with_first_cut(svg: Str, points: Str) -> Text {
+  (before, some(rest)) = svg.cut_text("class='cut' points='") else panic("there's a cut")
   (_, some(after)) = rest.cut('\'') else panic("its points end")
-  square = before + "class='cut' points='16,-10 28,-10 28,-75 16,-75'" + after
+  "{before}class='cut' points='{points}'{after}"
+}
+
+test "the inspector notices an arm that isn't on a shoulder" {
+  square = with_first_cut(sheet(chords.parse("C")), "16,-10 28,-10 28,-75 16,-75")
   expect faults_of(square, "C E G") == [:arm_is_off_its_shoulder]
 }
 
@@ -104,4 +107,17 @@ test "the inspector notices a diagram that isn't the model" {
   ] {
     expect faults_of("{before}>above</text>\n{wrong}</g>{after}", "C E G") == [:diagram_misleads]
   }
+}
+
+test "the inspector notices an arm that shades a player" {
+  svg = sheet(chords.parse("C"))
+  (before, some(rest)) = svg.cut_text("<g id='arm-1'") else panic("there's an arm")
+  cape = with_first_cut(rest, "0,0 178,0 178,60 0,60")
+  expect faults_of("{before}<g id='arm-1'{cape}", "C E G").has(:light_is_blocked)
+}
+
+test "the inspector notices a torch that's too low or too near" {
+  svg = sheet(chords.parse("C"))
+  expect faults_of(svg.replace("35 cm up", "15 cm up"), "C E G") == [:light_is_blocked]
+  expect faults_of(svg.replace("80 cm behind", "40 cm behind"), "C E G") == [:light_is_blocked]
 }

@@ -3,8 +3,10 @@ import vectors { vec2, vec3 }
 import ./chord_book { semitones }
 import ./diagram { shows_the_weave }
 import ./legend { is_conventional, read_legend }
+import ./light { throws_four_figures, torch }
 import ./paper { Cutout, place_of }
 import ./picture { Group }
+import ./rays { Model }
 import ./shapes {
   Flat, Solid, area, box_gap, come_within, crosses_itself, crossing, extent, is_inside, middle,
   sides,
@@ -43,7 +45,7 @@ pub fn faults(svg: Str, notes: [Text]) -> List<Fault> {
     :diagram_misleads => shows_the_weave(sheet, arms)
     :wrong_notes => plays(pieces[1], notes)
     :falls_over => stands(pieces)
-    :light_is_blocked => throws_light(pieces, paper.torch(svg))
+    :light_is_blocked => throws_four_figures(Model(pieces), torch(svg, pieces[0]))
   })
 }
 
@@ -261,19 +263,4 @@ fn center_of_mass(pieces: [Cutout]) -> Solid {
   }
 
   sum * (1.0 / count)
-}
-
-// With the torch where the sheet says, the light through each head and chest clears the marimba
-// and comes down on the table within half a meter.
-fn throws_light(pieces: [Cutout], torch: (F64, F64)) -> Bool {
-  (behind, up) = torch
-  table_y = extent(pieces[0].outline()).1.y
-  marimba = pieces[1].outline().map(p => pieces[1].position(p))
-  front = -(marimba.map(p => p.z).min() else return false)
-  top = table_y - (marimba.map(p => p.y).min() else return false)
-  pieces[0].holes().all(hole => {
-    crown = table_y - extent(hole).0.y
-    chest = crown - 20.0
-    chest - (up - chest) * front / behind > top and crown * behind / (up - crown) < 500.0
-  })
 }

@@ -2,7 +2,7 @@
 // code with the program. In the model, x runs right, y down and z away from the audience.
 import vectors { Vec3, vec2, vec3 }
 import ./legend { Crease, FoldKind, read_creases, read_legend }
-import ./picture { Group, Mark, attribute, between, number }
+import ./picture { Group, Mark, attribute }
 import ./shapes { Flat, Solid, is_inside, middle }
 
 pub data Patch { label: Text, corners: List<Flat>, ink: Text }
@@ -120,13 +120,6 @@ fn Motion.apply(self, p: Solid) -> Solid {
 // Returns the motion that lays a piece's first tab on a place.
 fn motion_onto(piece: Cutout, place: [Solid]) -> Motion {
   Motion { from: frame_of(piece.tabs[0].corners.map(p => piece.folded(p))), to: frame_of(place) }
-}
-
-// Returns how far behind the wall the instructions put the torch, and how high.
-pub fn torch(svg: Str) -> (F64, F64) {
-  behind = between(svg, "a torch ", " cm behind the wall") else panic("the torch has no distance")
-  up = between(svg, "the wall and ", " cm up") else panic("the torch has no height")
-  (10.0 * number(behind), 10.0 * number(up))
 }
 
 fn read_piece(group: Group, legend: [FoldKind]) -> Cutout? {
