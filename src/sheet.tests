@@ -68,7 +68,9 @@ fn with_first_cut(svg: Str, points: Str) -> Text {
 
 test "the inspector notices an arm that isn't on a shoulder" {
   square = with_first_cut(sheet(chords.parse("C")), "16,-10 28,-10 28,-75 16,-75")
-  expect faults_of(square, "C E G") == [:arm_is_off_its_shoulder]
+
+  // With no shoulders, the hole has no head or chest for the torch to light either.
+  expect faults_of(square, "C E G") == [:arm_is_off_its_shoulder, :light_is_blocked]
 }
 
 fn swapped(svg: Str, a: Str, b: Str) -> Text {
