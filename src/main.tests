@@ -30,8 +30,8 @@ test "--preview draws the model instead of the sheet" with scenarios {
     picture = run_command("Am7 --preview").stdout
     expect picture.starts_with("<svg ") and not picture.contains("mountain fold")
 
-    // The wall, the marimba, the nearer end and the eight arms are all shown.
-    for id in 0..11 { expect picture.contains("<use href='#piece-{id}'") }
+    // The wall, the marimba, the two ends and the eight arms are all shown.
+    for id in 0..12 { expect picture.contains("<use href='#piece-{id}'") }
   })
 }
 

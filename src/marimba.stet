@@ -47,7 +47,7 @@ pub fn marimba(keyboard: Keyboard, strips: [Strip]) -> Piece {
   }
 }
 
-fn lip() -> Polygon {
+pub fn lip() -> Polygon {
   flap(point(0.0, back), point(width, back), point(0.0, -lip_height))
 }
 
@@ -77,8 +77,11 @@ fn lower_edge() -> Polygon {
   edge + points([(width - leg_width, floor), (width, floor)])
 }
 
+// Returns the outline of the front, without its tabs.
+pub fn apron() -> Polygon { points([(width, front), (0.0, front)]) + lower_edge() }
+
 fn front_artwork() -> Html {
-  var art = filled(points([(width, front), (0.0, front)]) + lower_edge(), :indigo)
+  var art = filled(apron(), :indigo)
   inks: [Ink; 3] = [:pink, :yellow, :turquoise]
   half = resonator_width / 2.0
   for i, r in resonators() {

@@ -6,7 +6,7 @@ import ./arm { Panel, Section, mm }
 import ./chord { Chord }
 import ./ends { End }
 import ./guide
-import ./marimba { marimba }
+import ./marimba { apron, lip, marimba }
 import ./measures {
   marimba_back, marimba_front, marimba_height, marimba_width, torch_distance, torch_height,
 }
@@ -45,11 +45,12 @@ pub fn preview(chord: Chord) -> Text {
   backdrop = wall(woven.players, arms)
   instrument = marimba(woven.keyboard, arms)
   near_end = End.left.panel()
+  far_end = End.right.panel()
 
   var scene = Scene { art: filled(rectangle(0.0, 0.0, F64(width), F64(height)), :black) }
-  for piece in [backdrop, instrument, near_end] { scene.define(piece) }
+  for piece in [backdrop, instrument, near_end, far_end] { scene.define(piece) }
   for strip in arms { scene.define(strip.piece()) }
-  scene.art.add(light_on_table(backdrop, instrument, arms))
+  scene.art.add(light_on_table(backdrop, arms))
 
   // The rest is painted from back to front.
   scene.show(backdrop.name, backdrop.outline, p => vec3(p.x, 0.0, -p.y))
@@ -57,6 +58,7 @@ pub fn preview(chord: Chord) -> Text {
     scene.art.add(filled(hole.map(p => on_page(vec3(p.x, 0.0, -p.y))), :cream))
   }
 
+  scene.show(far_end.name, far_end.tabs[0].shape, p => vec3(right + p.x, 0.0, -p.y))
   scene.art.add(filled(End.right.body().map(p => on_page(vec3(right, -p.x, -p.y))), :gray))
   scene.show(near_end.name, near_end.tabs[0].shape, p => vec3(p.x, 0.0, -p.y))
   scene.show(instrument.name, rectangle(0.0, back, right, front), p => vec3(p.x, p.y, top))
@@ -77,16 +79,17 @@ pub fn preview(chord: Chord) -> Text {
 fn on_front(p: Point) -> Spot { vec3(p.x, front, top + front - p.y) }
 
 // Draws the figures of light, and then the shadows of the marimba and the arms across them.
-fn light_on_table(backdrop: Piece, instrument: Piece, arms: [Strip]) -> Html {
+fn light_on_table(backdrop: Piece, arms: [Strip]) -> Html {
   var art: Html = ""
   for hole in backdrop.holes {
     art.add(filled(hole.map(p => cast(vec3(p.x, 0.0, -p.y))), :glow))
   }
 
+  // The keyboard's shadow has an outline, so no light shows where its neighbors meet it.
   keyboard = rectangle(0.0, back, right, front)
-  art.add(filled(keyboard.map(p => cast(vec3(p.x, p.y, top))), :black))
-  apron = instrument.outline.filter(p => p.y >= front - 1.0 and 0.0 <= p.x <= right)
-  art.add(filled(apron.map(p => cast(on_front(p))), :black))
+  art.add(svg.outlined(keyboard.map(p => cast(vec3(p.x, p.y, top))), :black))
+  art.add(filled(apron().map(p => cast(on_front(p))), :black))
+  art.add(filled(lip().map(p => cast(vec3(p.x, back, top - back + p.y))), :black))
   for strip in arms {
     for panel in strip.arm.panels {
       corners = [

@@ -12,8 +12,17 @@ pub data Placement {
 
 pub fn Placement.apply(self, p: Flat) -> Flat { @origin + @x * p.x + @y * p.y }
 
+pub fn Placement.undo(self, p: Flat) -> Flat {
+  offset = p - @origin
+  vec2(offset.cross(@y), @x.cross(offset)) * (1.0 / @x.cross(@y))
+}
+
 pub fn placement(element: Str) -> Placement {
   transform = attribute(element, "transform") else ""
+  if (between(transform, "matrix(", ")") else "").words().map(number) is [a, b, c, d, e, f] {
+    return Placement { x: vec2(a, b), y: vec2(c, d), origin: vec2(e, f) }
+  }
+
   var moved = Placement {}
   if between(transform, "translate(", ")") is some(shift) { moved.origin = pair(shift) }
   if between(transform, "rotate(", ")") is some(degrees) {

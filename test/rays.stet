@@ -1,7 +1,7 @@
 // Follows lines of sight and rays of light through the folded model.
 import vectors { vec2 }
 import ./paper { Cutout }
-import ./shapes { Flat, Solid, extent }
+import ./shapes { Flat, Solid, extent, is_inside }
 
 // A part of a piece that stays flat. The sheet's point `p` is at `origin + x * p.x + y * p.y`.
 data Face { piece: Int, box: (Flat, Flat), origin: Solid, x: Solid, y: Solid, normal: Solid }
@@ -41,9 +41,10 @@ fn Face.is_same_as(self, other: Face) -> Bool {
 // Returns the index of the first piece on the way from one point to another.
 pub fn Model.first_hit(self, from: Solid, to: Solid) -> Int? {
   var nearest = 1.0, found: Int? = none
+  glue = 0.1 / (to - from).length()
   for face in @faces {
     part = (face.origin - from).dot(face.normal) / (to - from).dot(face.normal)
-    if not 0.0 < part < nearest { continue }
+    if not 0.0 < part < nearest + glue { continue }
     hit = from.mix(to, part)
     p = vec2((hit - face.origin).dot(face.x), (hit - face.origin).dot(face.y))
     (low, high) = face.box
@@ -52,7 +53,11 @@ pub fn Model.first_hit(self, from: Solid, to: Solid) -> Int? {
     // The face's plane runs on past its creases, where the paper has been folded away.
     piece = @pieces[face.piece]
     if piece.has_paper_at(p) and (piece.position(p) - hit).length() < 0.001 {
-      nearest = part
+      // A tab is glued on top of its place, so it hides that.
+      is_tab = piece.tabs.any(tab => is_inside(p, tab.corners))
+      distance = part - if is_tab { glue } else { 0.0 }
+      if distance >= nearest { continue }
+      nearest = distance
       found = face.piece
     }
   }

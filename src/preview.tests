@@ -1,0 +1,28 @@
+// These tests compare the preview with the model that's folded from the sheet.
+import /test/preview_inspector { mismatches }
+import ./chord as chords
+import ./sheet { sheet }
+
+test "the preview shows the sheet's model, and the light of the sheet's torch" {
+  held = chords.parse(each("Am7", "Ab", "C# C", "B C D E F G A Eb"))
+  expect mismatches(preview(held), sheet(held), 1.5).first_items(3) == []
+}
+
+test "a preview's light doesn't match a torch that's been moved" {
+  held = chords.parse("Am7")
+  (from, to) = each(
+    ("80 cm behind", "-80 cm behind"),
+    ("80 cm behind", "75 cm behind"),
+    ("35 cm up", "36 cm up"),
+  )
+  found = mismatches(preview(held), sheet(held).replace(from, to), 3.0)
+  expect not found.is_empty()
+  expect found.all(wrong => wrong.shown is :light | :dark and wrong.expected is :light | :dark)
+}
+
+test "a preview that leaves out an arm doesn't match" {
+  held = chords.parse("Am7")
+  kept = preview(held).lines().filter(line => not line.contains("<use href='#piece-11'"))
+  found = mismatches(kept.join("\n"), sheet(held), 3.0)
+  expect not found.is_empty() and found.all(wrong => wrong.expected == :piece(11))
+}
