@@ -65,12 +65,18 @@ const max_attempts = 10_000
 pub fn for_chord(chord: Chord) -> Weave {
   claim plays(result.keys, chord)
 
+  search(chord, max_attempts) else panic("every chord has a weave, but {chord.name} got none")
+}
+
+pub fn search(chord: Chord, attempts: Int) -> Weave? {
+  claim if result is some(weave) { plays(weave.keys, chord) }
+
   var rng = random.new(chord.identity())
-  for _ in 0..max_attempts {
+  for _ in 0..attempts {
     if attempt(chord, edit rng) is some(weave) { return weave }
   }
 
-  panic("every chord has a weave")
+  none
 }
 
 fn attempt(chord: Chord, edit rng: random.Rng) -> Weave? {

@@ -45,3 +45,7 @@ test "arms that go over and under each other aren't woven without a third" {
     for b in arms[..i] { expect not all_weave([a, b]) }
   }
 }
+
+test "the search gives up when it's out of attempts" {
+  expect search(chords.parse("F G A"), 10) is none
+}

@@ -57,6 +57,23 @@ pub fn named() -> List<Entry> {
   roots.flat_map(root => entries_on(root).map(names => copy names[0]))
 }
 
+// Returns every chord of this many notes, with each of its notes in the bass.
+pub fn of_size(size: Int) -> List<Entry> {
+  var chords = List<Entry>()
+  for bass in 0..12 {
+    for others in 0..1 << 11 {
+      var notes: List<Text> = [roots[bass]]
+      for step in 0..11 {
+        if ((others >> step) & 1) == 1 { notes.push(roots[(bass + 1 + step) % 12]) }
+      }
+
+      if notes.size == size { chords.push(of_notes(notes)) }
+    }
+  }
+
+  chords
+}
+
 // Returns the same chord with a slash and this bass.
 pub fn Entry.over(self, bass: Str) -> Entry {
   others = @keys.filter(key => semitones(key) != semitones(bass))
