@@ -6,6 +6,9 @@
 - Is an inversion another chord? We take it so: C, C/E and C/G each get a weave of their own.
 - How different must two weaves be? We take it that their eight folded arms never all have the same
   shapes. Two chords can still share a pattern of which arm goes over which.
+- How much of a figure of light may the arms shade? We take their shadows to be part of the picture,
+  so long as a third of each head and an eighth of each chest are lit. Most heads are wholly lit,
+  but the darkest has 39% of its light, and the darkest chest 15%.
 
 ## Rules that must always hold
 1. The eight mallets rest on eight different keys, which play all of my chord and nothing else.
@@ -15,6 +18,7 @@
 5. The wall is still in one piece when I've cut the players out.
 6. The model stands unaided, and a torch behind it throws four figures on the table.
 7. Every tab has one place with the same label, and lands on it when the model is folded.
+8. The legend, the diagram and the preview tell the truth about the model that I fold.
 
 ## Other rules
 - The model depends only on the notes and the bass, so C6 and `C A G E` give the same one. A seed
@@ -24,4 +28,7 @@
 - The keyboard has 29 naturals, and starts wherever puts the chord in its middle. The bass is at the
   audience's right, and each sharp is in line with its natural, as on a Guatemalan marimba.
 - A key is labeled with a flat or a sharp as the chord spells it, but C♭ is labeled B, and so on.
+  The label ends in its octave, which goes up at each C, and the bass is always in octave 2.
+- `13` and `maj13` leave out the eleventh, and `m13` has it.
+- The preview shows only the light that goes through the players, and none that spills round the wall.
 - A bad command line or chord exits with 2, and output that can't be written exits with 1.

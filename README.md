@@ -24,21 +24,46 @@ for easier cutting.
 ## How sure it is
 **Proved,** of the planned model, for any chord that gets a sheet:
 - The eight keys are all different. They play every note of the chord and no other, with its bass
-  lowest. Reading the chord, and putting the mallets on those keys, are only tested.
+  lowest.
+- Each arm starts on its own shoulder, and runs unbroken to a mallet whose head is centered on the
+  spot where its own key is struck.
+- Those spots are at least 3 mm inside the marimba's edges, and at least 6 mm apart.
 - The paper between two of an arm's creases is as long as the gap between them, to a micron.
 
-**Checked on every run:** from shoulder to mallet, any two arms are at least 1 mm apart sideways or
-2 mm apart in height. It's proved that no weave skips this check, and that it misses no point on the
-way. It leaves out the flat tabs at each end.
+The proofs start from the chord's notes and stop at the plan, which is a list of positions. They take
+the program's word for where a shoulder or a key is. That the name means those notes, and that the
+sheet draws that plan, with its holes and keys in those places, are only tested.
 
-**Only tested:** that the search finds a weave, and all of the drawing. An inspector that shares no
-code with the program reads the SVG, and folds and glues it by its printed marks. It finds that:
-- every tab has one place and lands on it within 0.05 mm, and each mallet is on the right key
-- no arms or mallets touch, and each arm goes over one and under another
-- the wall is in one piece, and the model has to tilt by 20° to fall
-- the torch's light through each head and chest clears the marimba and reaches the table
-- no two chords have the same folded arms
+**Checked on every run,** with a proof that no weave skips the check:
+- From shoulder to mallet, any two arms are at least 1 mm apart sideways or 2 mm apart in height.
+  It's proved that the check misses no point on the way. It leaves out the flat tabs at each end.
+- Each arm goes over one arm, and under a different one.
 
-The tests do that for the 396 chords that a seed can choose, and slow/every_chord.stet does it for
-all 21,780, in about five minutes. Paper is taken to be stiff and to have no thickness: nobody has
-yet built the model by hand.
+**Only tested:**
+- **Reading a chord.** Every name, on every root and over every bass, is compared with a chord book
+  that's written by hand, in test/chord_book.stet.
+- **That the search finds a weave.** If it found none in 10,000 attempts, the command would panic.
+  The search is the same on every run, and none of the 21,780 chords needs 300.
+- **The sheet.** An inspector that shares no code with the program reads the SVG, and folds and glues
+  it as a person would, by the dashes, the legend and the labels. It finds that:
+  - the legend has origami's usual dashes, and every fold matches it
+  - every tab has one place and lands on it within 0.05 mm
+  - each arm is hinged on a player's shoulder, and its mallet is on a key of the chord, which is
+    labeled with the right note and octave
+  - no arms or mallets touch, and each arm goes over one and under another
+  - the "From above" diagram shows the highest arm all along each one, and numbers them rightly
+  - the wall is in one piece, and the model has to tilt by 20° to fall
+  - the torch's light through each head and chest clears the marimba and reaches the table, and the
+    arms' shadows leave at least a third of each head and an eighth of each chest
+  - no two chords have the same folded arms
+- **The preview.** For four chords, a point every 1.5 mm is compared with the folded sheet, lit from
+  where its instructions put the torch. That checks which piece shows, and where the light falls,
+  but not the patterns on the pieces.
+
+`stet test --scripts` inspects the sheets for the 396 chords that a seed can choose, and for 251
+slash chords, clusters, eight-note chords and others that are slow to weave. It runs the search alone
+on 456 crowded chords, and fails if their weaves change. slow/every_chord.stet inspects all 21,780,
+in about eight minutes on four cores.
+
+Paper is taken to be stiff and to have no thickness, and the torch to be a point: nobody has yet
+built the model by hand.
