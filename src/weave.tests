@@ -49,3 +49,24 @@ test "arms that go over and under each other aren't woven without a third" {
 test "the search gives up when it's out of attempts" {
   expect search(chords.parse("F G A"), 10) is none
 }
+
+// Whether two arms overlap at this depth, with no higher arm across the middle of the overlap.
+fn overlap_in_view(arms: [Arm], a: Arm, b: Arm, depth: Int) -> Bool {
+  (mine, theirs) = (a.at(depth), b.at(depth))
+  (left, right) = (max(mine.left, theirs.left), min(mine.right, theirs.right))
+  others = arms.filter(arm => depth <= arm.mallet().depth).map(arm => arm.at(depth))
+  right - left >= mm and not others.any(other => {
+    other.height > max(mine.height, theirs.height) and other.left < (left + right) / 2 < other.right
+  })
+}
+
+test "two arms don't cross out of sight, under a third" {
+  arms = for_chord(chords.parse(each("Bb F#", "E F"))).arms
+  for i, a in arms {
+    for b in arms[..i] {
+      end = min(a.mallet().depth, b.mallet().depth)
+      if b.at(end).middle() < a.at(end).middle() { continue }
+      expect any step in 0..=end / 250 { overlap_in_view(arms, a, b, 250 * step) }
+    }
+  }
+}
