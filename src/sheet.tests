@@ -20,7 +20,8 @@ test "the sheet folds into a model that keeps every rule" {
     // In each of these, arm 8 goes under another only at the very end of its stick.
     ("Ab A C C# D F G", "A♭ A C C♯ D F G"),
     ("B D Eb F# G A Bb", "B D E♭ F♯ G A B♭"),
-    ("Ab", "A♭ C E♭"),  // Three arms meet, and the middle one used to show through in the diagram.
+    ("Ab", "A♭ C E♭"),   // Three arms meet, and the middle one used to show through in the diagram.
+    ("Bb F#", "B♭ F♯"),  // Two arms used to cross right under a third.
     ("Cb B# E#", "B C F"),
   )
   expect faults_of(sheet(chords.parse(text)), notes) == []
@@ -107,7 +108,8 @@ test "the inspector notices a diagram that isn't the model" {
     swapped(diagram, ">3<", ">4<"),
     swapped(diagram, "#ff9626", "#58b4ff"),
   ] {
-    expect faults_of("{before}>above</text>\n{wrong}</g>{after}", "C E G") == [:diagram_misleads]
+    expect faults_of("{before}>above</text>\n{wrong}</g>{after}", "C E G")
+      == [:diagram_misleads, :diagram_hides_a_crossing]
   }
 }
 

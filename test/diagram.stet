@@ -1,5 +1,6 @@
 // Compares the sheet's "From above" diagram with the folded model, seen from above.
 import vectors { vec2, vec3 }
+import ./crossings { crossings }
 import ./paper { Cutout }
 import ./picture { Group }
 import ./rays { Model, agrees }
@@ -16,6 +17,19 @@ pub fn shows_the_weave(sheet: [Group], arms: [Cutout]) -> Bool {
       shown = diagram.seen_at(origin + p * scale)?.ink() else "none"
       agrees("{shown}", p, 0.4, spot => color_from_above(model, spot))
     })
+}
+
+// Wherever two arms cross, the diagram has the color of the higher of those two, so that a person
+// can tell how to thread them.
+pub fn shows_every_crossing(sheet: [Group], arms: [Cutout]) -> Bool {
+  diagram = sheet.first_where(group => group.says("above")) else return false
+  (origin, scale) = calibrate(diagram, arms) else return false
+  arms.all(arm => crossings(arm, arms).filter(found => found.is_over).all(found => {
+    [-0.4, 0.0, 0.4].all(aside => {
+      p = vec2(found.at.x + aside, -found.at.z)
+      diagram.seen_at(origin + p * scale)?.ink() == arm.tabs[0].ink
+    })
+  }))
 }
 
 // Returns where the diagram has the model's origin, and its scale, if each arm's number is just

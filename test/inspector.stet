@@ -1,15 +1,15 @@
 // Builds the model from a sheet, and reports the rules in NOTES.md that it breaks.
 import vectors { vec2, vec3 }
 import ./chord_book { semitones }
-import ./diagram { shows_the_weave }
+import ./crossings { crossings }
+import ./diagram { shows_every_crossing, shows_the_weave }
 import ./legend { is_conventional, read_legend }
 import ./light { throws_four_figures, torch }
 import ./paper { Cutout, place_of }
 import ./picture { Group }
 import ./rays { Model }
 import ./shapes {
-  Flat, Solid, area, box_gap, come_within, crosses_itself, crossing, extent, is_inside, middle,
-  sides,
+  Flat, Solid, area, box_gap, come_within, crosses_itself, extent, is_inside, middle, sides,
 }
 
 pub type Fault =
@@ -23,6 +23,7 @@ pub type Fault =
   | arm_hits_the_frame
   | arm_is_not_woven
   | diagram_misleads
+  | diagram_hides_a_crossing
   | wrong_notes
   | falls_over
   | light_is_blocked
@@ -43,6 +44,7 @@ pub fn faults(svg: Str, notes: [Text]) -> List<Fault> {
     :arm_hits_the_frame => arms_clear_frame(pieces)
     :arm_is_not_woven => arms.size == 8 and arms.all(arm => is_woven(arm, arms))
     :diagram_misleads => shows_the_weave(sheet, arms)
+    :diagram_hides_a_crossing => shows_every_crossing(sheet, arms)
     :wrong_notes => plays(pieces[1], notes)
     :falls_over => stands(pieces)
     :light_is_blocked => throws_four_figures(Model(pieces), torch(svg, pieces[0]))
@@ -165,24 +167,10 @@ fn arms_clear_frame(pieces: [Cutout]) -> Bool {
 
 // Going over and under the same arm isn't enough.
 fn is_woven(arm: Cutout, arms: [Cutout]) -> Bool {
-  var below = List<Text>(), above = List<Text>()
-  for other in arms {
-    if other.name == arm.name { continue }
-    for a in middle_line(arm) {
-      for b in middle_line(other) {
-        (s, t) = crossing((a.0.xz(), a.1.xz()), (b.0.xz(), b.1.xz())) else continue
-        is_higher = a.0.mix(a.1, s).y < b.0.mix(b.1, t).y
-        if is_higher { below.push(other.name) } else { above.push(other.name) }
-      }
-    }
-  }
-
-  below.any(one => above.any(another => one != another))
-}
-
-fn middle_line(arm: Cutout) -> List<(Solid, Solid)> {
-  joints = arm.creases.map(crease => arm.position(crease.from.mix(crease.to, 0.5)))
-  List.filled_by(3, i => (joints[i], joints[i + 1]))
+  all = crossings(arm, arms)
+  all.any(
+    one => one.is_over and all.any(another => not another.is_over and another.other != one.other)
+  )
 }
 
 // The mallets sound the chord with its bass lowest, and each one's label has its key's note and
