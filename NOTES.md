@@ -18,7 +18,8 @@
 5. The wall is still in one piece when I've cut the players out.
 6. The model stands unaided, and a torch behind it throws four figures on the table.
 7. Every tab has one place with the same label, and lands on it when the model is folded.
-8. The legend, the diagram and the preview tell the truth about the model that I fold.
+8. The legend, the diagram and the preview tell the truth about the model that I fold, and the
+   diagram shows me how to thread every crossing.
 
 ## Other rules
 - The model depends only on the notes and the bass, so C6 and `C A G E` give the same one. A seed

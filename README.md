@@ -52,6 +52,7 @@ sheet draws that plan, with its holes and keys in those places, are only tested.
     labeled with the right note and octave
   - no arms or mallets touch, and each arm goes over one and under another
   - the "From above" diagram shows the highest arm all along each one, and numbers them rightly
+  - the diagram shows which arm is on top at every crossing, with none hidden under a third arm
   - the wall is in one piece, and the model has to tilt by 20° to fall
   - the torch's light through each head and chest clears the marimba and reaches the table, and the
     arms' shadows leave at least a third of each head and an eighth of each chest

@@ -1,7 +1,7 @@
 // Picks a pose for each of eight arms, so that none touch and each goes over one arm and under
 // another. The method is simulated annealing.
 import random
-import ./arm { Arm, Panel, Section, are_clear }
+import ./arm { Arm, Panel, Section, are_clear, mm }
 
 // Whether each arm goes over one arm, and under a different one.
 pub spec fn are_woven(arms: [Arm]) -> Bool {
@@ -89,16 +89,46 @@ fn passes_over(a: Panel, b: Panel) -> Bool? {
   claim if result == true { covers(a, b) }
   claim if result == false { covers(b, a) }
 
+  depth = try crossing_depth(a, b)
+  (mine, theirs) = (a.at(depth), b.at(depth))
+  if mine.right <= theirs.left or theirs.right <= mine.left { return none }
+  mine.height > theirs.height
+}
+
+// Returns the depth at which two panels' middle lines cross.
+fn crossing_depth(a: Panel, b: Panel) -> Int? {
   near = max(a.near.depth, b.near.depth)
   far = min(a.far.depth, b.far.depth)
   if near >= far { return none }
   near_lead = a.at(near).middle() - b.at(near).middle()
   far_lead = a.at(far).middle() - b.at(far).middle()
   if (near_lead < 0) == (far_lead < 0) { return none }
-  depth = near + (far - near) * near_lead / (near_lead - far_lead)
-  (mine, theirs) = (a.at(depth), b.at(depth))
-  if mine.right <= theirs.left or theirs.right <= mine.left { return none }
-  mine.height > theirs.height
+  near + (far - near) * near_lead / (near_lead - far_lead)
+}
+
+// Whether every crossing can be seen from above. The sheet's diagram is that view, and it's all
+// that tells the reader how to thread the arms.
+pub fn all_crossings_show(arms: [Arm]) -> Bool {
+  panels = arms.flat_map(arm => copy arm.panels[..])
+  for a in panels {
+    for b in panels {
+      depth = crossing_depth(a, b) else continue
+      (mine, theirs) = (a.at(depth), b.at(depth))
+      top = if mine.height > theirs.height { mine } else { theirs }
+      if panels.any(other => hides_middle(other, top)) { return false }
+    }
+  }
+
+  true
+}
+
+// The diagram has room for an arm's edge, and some color beside it, in this much of the model.
+const sight_gap = mm
+
+fn hides_middle(panel: Panel, below: Section) -> Bool {
+  if not panel.near.depth <= below.depth <= panel.far.depth { return false }
+  above = panel.at(below.depth)
+  above.height > below.height and above.left - sight_gap < below.middle() < above.right + sight_gap
 }
 
 type Tangle { arms: [Arm; 8], meetings: [[Meeting; 8]; 8] = [[Meeting {}; 8]; 8] }

@@ -5,7 +5,7 @@ import ./arm { Arm, Joint, Section, are_clear, mm, never_touch }
 import ./chord { Chord }
 import ./keyboard { Key, Keyboard, plays, plays_in_any_order, share_out }
 import ./measures { marimba_height }
-import ./tangle { all_weave, are_woven }
+import ./tangle { all_crossings_show, all_weave, are_woven }
 import ./players { Player, Shoulder, shoulder_at, shoulder_width }
 
 // `keys[i]` is the key that `arms[i]` plays. The arms are in the order of their shoulders.
@@ -55,7 +55,7 @@ fn Weave.of(players: [Player], keyboard: Keyboard, keys: [Key], arms: [Arm]) -> 
     }
   }
 
-  if not all_weave(arms) { return none }
+  if not (all_weave(arms) and all_crossings_show(arms)) { return none }
   Weave { players, keyboard, keys, arms }
 }
 
