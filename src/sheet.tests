@@ -1,5 +1,10 @@
 // These tests fold the sheet that's printed, with an inspector that knows nothing of the program.
+import vectors { vec3 }
 import /test/inspector { Fault, faults }
+import /test/light { table_y, torch }
+import /test/paper
+import /test/picture
+import /test/rays { Model }
 import ./chord as chords
 
 fn faults_of(svg: Str, notes: Str) -> List<Fault> {
@@ -124,4 +129,16 @@ test "the inspector notices a torch that's too low or too near" {
   svg = sheet(chords.parse("C"))
   expect faults_of(svg.replace("35 cm up", "15 cm up"), "C E G") == [:light_is_blocked]
   expect faults_of(svg.replace("80 cm behind", "40 cm behind"), "C E G") == [:light_is_blocked]
+}
+
+test "the torch's light gets through the middle of every face" {
+  svg = sheet(chords.parse(each("Bb Db Eb E G Ab", "Dbm7")))
+  model = Model(paper.build(picture.groups(svg)))
+  wall = model.pieces[0]
+  lamp = torch(svg, wall)
+  for hole in wall.holes() {
+    // A hole starts at the crown, and the face is about 68 mm up.
+    face = vec3(hole[0].x, table_y(model) - 68.0, 0.0)
+    expect model.first_hit(lamp, lamp.mix(face, 1.2)) is none
+  }
 }
