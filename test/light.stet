@@ -15,26 +15,28 @@ pub fn torch(svg: Str, wall: Cutout) -> Solid {
 
 pub fn table_y(model: Model) -> F64 { extent(model.pieces[0].outline()).1.y }
 
+// A head, with its neck, starts this far above the higher shoulder, and a chest ends this far
+// below.
+const collar_height = 2.0
 const chest_height = 8.0
 
-// The arms' shadows are meant to cross the figures. Most heads are wholly lit, and most chests are
-// two thirds lit. Over every chord, the darkest head has 39% of its light and the darkest chest
-// 15%.
-const min_head_share = 1.0 / 3.0
+// The arms are in front of the chests, so their shadows have to cross those. This floor isn't from
+// the spec: it's a little under the darkest chest of any chord.
 const min_chest_share = 1.0 / 8.0
 
 // Each player's head and chest come down on the table within half a meter. The frame shades none of
-// either, and the arms leave enough of both.
+// either, and the arms shade none of the head and leave some of the chest.
 pub fn throws_four_figures(model: Model, torch: Solid) -> Bool {
   wall = model.pieces[0]
   hinges = model.pieces[4..].map(arm => arm.position(arm.creases[0].from))
   wall.holes().all(hole => {
     (low, high) = extent(hole)
     shoulders = hinges.filter(hinge => low.x <= hinge.x <= high.x).map(hinge => hinge.y)
-    neck = shoulders.min() else return false
-    head = lit_share(model, torch, points_in(hole, low.y, neck)) else return false
-    chest = lit_share(model, torch, points_in(hole, neck, neck + chest_height)) else return false
-    head >= min_head_share and chest >= min_chest_share
+    top = shoulders.min() else return false
+    levels = [low.y, top - collar_height, top, top + chest_height]
+    shares =
+      List.filled_by(3, i => lit_share(model, torch, points_in(hole, levels[i], levels[i + 1])))
+    shares is [some(head), some(_), some(chest)] and head == 1.0 and chest >= min_chest_share
   })
 }
 
