@@ -16,7 +16,8 @@
 3. No arm passes through another, and each goes over one arm and under another.
 4. No two chords make the same weave.
 5. The wall is still in one piece when I've cut the players out.
-6. The model stands unaided, and a torch behind it throws four figures on the table.
+6. The model stands unaided, and a torch behind it throws four figures on the table, with no shadow
+   on any head.
 7. Every tab has one place with the same label, and lands on it when the model is folded.
 8. The legend, the diagram and the preview tell the truth about the model that I fold, and the
    diagram shows me how to thread every crossing.

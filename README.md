@@ -55,7 +55,7 @@ sheet draws that plan, with its holes and keys in those places, are only tested.
   - the diagram shows which arm is on top at every crossing, with none hidden under a third arm
   - the wall is in one piece, and the model has to tilt by 20° to fall
   - the torch's light through each head and chest clears the marimba and reaches the table, and the
-    arms' shadows leave at least a third of each head and an eighth of each chest
+    arms' shadows leave all of each head and at least an eighth of each chest
   - no two chords have the same folded arms
 - **The preview.** For four chords, a point every 1.5 mm is compared with the folded sheet, lit from
   where its instructions put the torch. That checks which piece shows, and where the light falls,

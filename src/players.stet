@@ -1,6 +1,7 @@
 // The four musicians, as outlines on the wall. A point's y is its height above the table.
 import random
-import ./plane { Point, Polygon, heading, point, points }
+import ./plane { Point, Polygon, bounds, heading, point, points }
+import ./shadows { Span }
 
 type Headwear = bare | headdress | fedora | sombrero
 
@@ -61,13 +62,27 @@ pub fn Player.silhouette(self) -> Polygon {
 const floor = 6.0
 const head_tilt_degrees = 9.0
 
+// Returns the middle of the neck's base.
+fn Player.neck(self) -> Point {
+  point(F64(@role.x) + 1.3 * F64(@lean), F64(@role.shoulder_height) + 2.0)
+}
+
+fn Player.half_head(self, side: Int) -> Polygon {
+  tilt = heading(-head_tilt_degrees * F64(@lean))
+  head(@role.headwear).map(p => @neck() + point(F64(side) * p.x, p.y).rotate(tilt))
+}
+
+// Returns a span at the base of the neck that's as wide as the head and its hat.
+pub fn Player.under_head(self) -> Span {
+  (low, high) = bounds(@half_head(-1) + @half_head(1))
+  Span { left: low.x, right: high.x, height: @neck().y }
+}
+
 // Returns one side of the outline, from the crown to between the legs.
 fn Player.half(self, side: Int) -> Polygon {
   outward = F64(side)
   lean = F64(@lean)
-  neck = point(F64(@role.x) + 1.3 * lean, F64(@role.shoulder_height) + 2.0)
-  tilt = heading(-head_tilt_degrees * lean)
-  var outline = head(@role.headwear).map(p => neck + point(outward * p.x, p.y).rotate(tilt))
+  var outline = @half_head(side)
 
   shoulder = @shoulder(side)
   for p in shoulder_line() {
@@ -75,7 +90,7 @@ fn Player.half(self, side: Int) -> Polygon {
   }
 
   // The hips swing out against the lean, and the feet stay put.
-  waist = neck.y - 23.0 - floor
+  waist = @neck().y - 23.0 - floor
   for p in lower_body(@role.has_skirt) {
     outline.push(point(F64(@role.x) + outward * p.x - 1.6 * lean * p.y, floor + waist * p.y))
   }

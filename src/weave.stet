@@ -7,6 +7,7 @@ import ./keyboard { Key, Keyboard, plays, plays_in_any_order, share_out }
 import ./measures { marimba_height }
 import ./tangle { all_crossings_show, all_weave, are_woven }
 import ./players { Player, Shoulder, shoulder_at, shoulder_width }
+import ./shadows { Span, shades_above }
 
 // `keys[i]` is the key that `arms[i]` plays. The arms are in the order of their shoulders.
 pub type Weave {
@@ -98,12 +99,13 @@ fn bend_arms(band: [Player], keyboard: Keyboard, keys: [Key], edit rng: random.R
   claim if result is some(weave) { weave.keys == keys }
 
   shoulders = players.shoulders(band)
+  heads = band.map(player => player.under_head())
   var choices = List<List<Arm>>()
   for i in 0..8 {
     invariant choices.size == i
     invariant every j in 0..i { all_reach(choices[j], shoulders[j], keyboard, keys[j]) }
 
-    choices.push(poses(shoulders[i], keyboard, keys[i]))
+    choices.push(poses(shoulders[i], keyboard, keys[i], heads))
   }
 
   Weave.of(band, keyboard, keys, try tangle.untangle(choices, edit rng))
@@ -155,9 +157,10 @@ spec fn all_reach(arms: [Arm], shoulder: Shoulder, keyboard: Keyboard, key: Key)
   every arm in arms { leaves(arm, shoulder) and rests_on(arm, keyboard, key) }
 }
 
-// Returns the ways that an arm can reach a key. Each panel falls at a multiple of ten degrees, so
-// the angles that are printed on the marks are round and exact.
-fn poses(shoulder: Shoulder, keyboard: Keyboard, key: Key) -> List<Arm> {
+// Returns the ways that an arm can reach a key, and keep its shadow off the players' heads. Each
+// panel falls at a multiple of ten degrees, so the angles that are printed on the marks are round
+// and exact.
+fn poses(shoulder: Shoulder, keyboard: Keyboard, key: Key, heads: [Span]) -> List<Arm> {
   claim all_reach(result, shoulder, keyboard, key)
 
   start = crease(shoulder.x * mm, shoulder_width * mm, 0, shoulder.height * mm)
@@ -170,9 +173,8 @@ fn poses(shoulder: Shoulder, keyboard: Keyboard, key: Key) -> List<Arm> {
       for stick in 20..=60 by 10 {
         if min((fore - upper).abs(), (stick - fore).abs()) < min_fold_degrees { continue }
         for elbow_depth in 10..=25 by 3 {
-          if pose(start, end, elbow_depth * mm, [upper, fore, stick]) is some(arm) {
-            arms.push(arm)
-          }
+          arm = pose(start, end, elbow_depth * mm, [upper, fore, stick]) else continue
+          if not heads.any(head => shades_above(arm, head)) { arms.push(arm) }
         }
       }
     }

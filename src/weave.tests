@@ -32,7 +32,7 @@ test "a weave depends on the notes and the bass, and not on the name" {
 test "arms that touch are refused" {
   weave = for_chord(chords.parse("C"))
   var arms = copy weave.arms
-  others = poses(players.shoulders(weave.players)[0], weave.keyboard, weave.keys[0])
+  others = poses(players.shoulders(weave.players)[0], weave.keyboard, weave.keys[0], [])
   arms[0] = others.first_where(arm => arms[1..].any(other => not are_clear(arm, other)))
     else panic("some pose touches another arm")
   expect Weave.of(weave.players, weave.keyboard, weave.keys, arms) is none

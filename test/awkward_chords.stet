@@ -2,8 +2,12 @@
 import ./chord_book { Entry, of_notes, of_size, roots, semitones }
 import ./survey { survey }
 
-// Of all the 21,780 chords, these take the search longest.
+// Of all the 21,780 chords, the first four take the search longest, and the others once did.
 const hardest: List<Text> = [
+  "G A F",
+  "Bb G Ab A",
+  "G E F F#",
+  "E F# G Ab A Bb",
   "G A B C D F",
   "F G A",
   "C B",
