@@ -22,10 +22,11 @@ test "the sheet folds into a model that keeps every rule" {
     ("E F", "E F"),
     ("C A B", "C A B"),  // This had no weave when each octave held just two keys.
     ("B C D E F G A Eb", "B C D E F G A E♭"),
-    // In each of these, arm 8 goes under another only at the very end of its stick.
+    // In each of these, arm 8 used to go under another only at the very end of its stick.
+    ("A Db D G", "A D♭ D G"),
     ("Ab A C C# D F G", "A♭ A C C♯ D F G"),
     ("B D Eb F# G A Bb", "B D E♭ F♯ G A B♭"),
-    ("Ab", "A♭ C E♭"),   // Three arms meet, and the middle one used to show through in the diagram.
+    ("Ab", "A♭ C E♭"),   // The middle arm of three used to show through in the diagram.
     ("Bb F#", "B♭ F♯"),  // Two arms used to cross right under a third.
     ("Cb B# E#", "B C F"),
   )
