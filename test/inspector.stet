@@ -165,9 +165,10 @@ fn arms_clear_frame(pieces: [Cutout]) -> Bool {
   })
 }
 
-// Going over and under the same arm isn't enough.
+// Going over and under the same arm isn't enough, and nor is a crossing that a slip in gluing could
+// undo.
 fn is_woven(arm: Cutout, arms: [Cutout]) -> Bool {
-  all = crossings(arm, arms)
+  all = crossings(arm, arms).filter(found => found.overrun > 0.9)
   all.any(
     one => one.is_over and all.any(another => not another.is_over and another.other != one.other)
   )
