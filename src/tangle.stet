@@ -54,29 +54,30 @@ fn weaves(arms: [Arm], i: Int) -> Bool {
   claim if result { is_threaded(arms, i) }
 
   for low in 0..arms.size {
-    if low == i or not goes_over(arms[i], arms[low]) { continue }
+    if low == i or not meeting(arms[i], arms[low]).goes_over { continue }
     for high in 0..arms.size {
-      if high != i and high != low and goes_over(arms[high], arms[i]) { return true }
+      if high != i and high != low and meeting(arms[high], arms[i]).goes_over { return true }
     }
   }
 
   false
 }
 
-// If two middle lines meet just where one of them ends, only one of these calls sees them cross.
-fn goes_over(a: Arm, b: Arm) -> Bool { meeting(a, b).goes_over or meeting(b, a).goes_under }
-
 // How one arm passes another. Two arms that cross twice can go both over and under.
 pub data Meeting { is_clear: Bool = true, goes_over: Bool = false, goes_under: Bool = false }
+
+// An arm that ends just where it meets another hasn't passed it. Both have to go on this far.
+const overrun = mm
 
 pub fn meeting(a: Arm, b: Arm) -> Meeting {
   claim if result.goes_over { is_over(a, b) }
   claim if result.goes_under { is_over(b, a) }
 
   var found = Meeting { is_clear: are_clear(a, b) }
+  deepest = min(a.mallet().depth, b.mallet().depth) - overrun
   for p in a.panels {
     for q in b.panels {
-      is_higher = passes_over(p, q) else continue
+      is_higher = passes_over(p, q, deepest) else continue
       if is_higher { found.goes_over = true } else { found.goes_under = true }
     }
   }
@@ -84,12 +85,14 @@ pub fn meeting(a: Arm, b: Arm) -> Meeting {
   found
 }
 
-// Whether `a` is the higher where two panels' middle lines cross, or none if they don't cross.
-fn passes_over(a: Panel, b: Panel) -> Bool? {
+// Whether `a` is the higher where two panels' middle lines cross, or none if they don't cross by
+// the depth `deepest`.
+fn passes_over(a: Panel, b: Panel, deepest: Int) -> Bool? {
   claim if result == true { covers(a, b) }
   claim if result == false { covers(b, a) }
 
   depth = try crossing_depth(a, b)
+  if depth > deepest { return none }
   (mine, theirs) = (a.at(depth), b.at(depth))
   if mine.right <= theirs.left or theirs.right <= mine.left { return none }
   mine.height > theirs.height
