@@ -143,3 +143,13 @@ test "the torch's light gets through the middle of every face" {
     expect model.first_hit(lamp, lamp.mix(face, 1.2)) is none
   }
 }
+
+test "a mallet's stick isn't drawn as a line to cut along" {
+  sheet_groups = picture.groups(sheet(chords.parse("Ebm7")))
+  for i, arm in paper.build(sheet_groups) {
+    if not arm.name.starts_with("arm") { continue }
+    (wrist, neck) = (arm.creases[2], arm.creases[3])
+    stick = wrist.from.mix(wrist.to, 0.5).mix(neck.from.mix(neck.to, 0.5), 0.85)
+    expect sheet_groups[i].seen_at(stick)?.ink() != svg.Ink.black.hex
+  }
+}
