@@ -102,6 +102,18 @@ test "the inspector folds by the dashes and the legend that a person sees" {
   }
 }
 
+test "the inspector cuts along the lines that a person sees" {
+  svg = sheet(chords.parse("C"))
+  for wrong in [
+    first_replaced(svg, "fill='none' stroke='#1c1230'", "fill='none' stroke='#ffffff'"),
+    first_replaced(svg, "stroke-width='0.2'", "stroke-width='0.01'"),
+    first_replaced(svg, "fill='#b9743f'", "fill='#000000'"),
+    first_replaced(svg, "fill='#b9743f'", "fill='#b9743f' stroke='#000000'"),
+  ] {
+    expect faults_of(wrong, "C E G") == [:cut_marks_mislead]
+  }
+}
+
 test "the inspector notices a diagram that isn't the model" {
   svg = sheet(chords.parse("C"))
   (before, some(rest)) = svg.cut_text(">above</text>\n") else panic("there's a diagram")

@@ -6,7 +6,7 @@ import ./diagram { shows_every_crossing, shows_the_weave }
 import ./legend { is_conventional, read_legend }
 import ./light { throws_four_figures, torch }
 import ./paper { Cutout, place_of }
-import ./picture { Group }
+import ./picture { Group, attribute, is_black, measure }
 import ./rays { Model }
 import ./shapes {
   Flat, Solid, area, box_gap, come_within, crosses_itself, extent, is_inside, middle, sides,
@@ -14,6 +14,7 @@ import ./shapes {
 
 pub type Fault =
   | pieces_collide_on_sheet
+  | cut_marks_mislead
   | fold_marks_mislead
   | wall_falls_apart
   | tab_is_unmatched
@@ -35,6 +36,7 @@ pub fn faults(svg: Str, notes: [Text]) -> List<Fault> {
   arms = pieces[4..]
   Fault.all.filter(fault => not match fault {
     :pieces_collide_on_sheet => can_be_cut_out(pieces)
+    :cut_marks_mislead => cuts_are_clear(sheet)
     :fold_marks_mislead => folds_are_clear(sheet, pieces)
     :wall_falls_apart => is_in_one_piece(pieces[0])
     :tab_is_unmatched => labels_match(pieces)
@@ -60,6 +62,21 @@ fn can_be_cut_out(pieces: [Cutout]) -> Bool {
   }
 
   true
+}
+
+// A person cuts along whatever is solid black, and `paper` along whatever the SVG calls a cut.
+// Those have to be the same lines, and thick enough to print.
+fn cuts_are_clear(sheet: [Group]) -> Bool {
+  sheet.any(group => group.says("Cut along the solid black lines"))
+    and sheet.all(group => group.marks.all(mark => {
+      if mark.shape is :words(_) { return true }
+      is_cut = attribute(mark.element, "class") == "cut"
+      if mark.dashes() is not none { return not is_cut }
+      if is_black(mark.ink()) { return false }
+      has_black_edge = is_black(attribute(mark.element, "stroke") else "none")
+      if not is_cut { return not has_black_edge }
+      has_black_edge and measure(mark.element, "stroke-width") >= 0.15
+    }))
 }
 
 // The folding that `paper` does takes the legend's word about angles, so that has to be there too.

@@ -1,5 +1,5 @@
 // Reads a fold as a person does: by finding its dashes in the legend.
-import ./picture { Group, Mark, number }
+import ./picture { Group, Mark, is_black, number }
 import ./shapes { Flat, middle }
 
 // `sign` is 1 for a mountain fold and -1 for a valley. `symbol` goes before its angles.
@@ -73,10 +73,8 @@ pub fn read_creases(piece: Group, legend: [FoldKind]) -> List<Crease> {
 // show its whole pattern.
 fn stands_out(line: Mark, piece: Group) -> Bool {
   :line(half_width) = line.shape else return false
-  brightness =
-    [1, 3, 5].sum(at => line.ink()[at..at + 2].parse_digits(16) else panic("an ink is #rrggbb"))
   half_width >= 0.1
-    and brightness < 128
+    and is_black(line.ink())
     and piece.seen_at(middle(line.points)) == line
     and (line.points[1] - line.points[0]).length() > lengths(line.dashes() else "").sum()
 }

@@ -73,6 +73,11 @@ pub fn Mark.ink(self) -> Str {
   attribute(@element, if @shape is :line(_) { "stroke" } else { "fill" }) else "none"
 }
 
+pub fn is_black(ink: Str) -> Bool {
+  ink != "none"
+    and [1, 3, 5].sum(at => ink[at..at + 2].parse_digits(16) else panic("an ink is #rrggbb")) < 128
+}
+
 // A dashed line covers its gaps too, and words cover nothing.
 pub fn Mark.covers(self, p: Flat) -> Bool {
   (low, high) = @box
@@ -122,7 +127,7 @@ pub fn attribute(element: Str, name: Str) -> Str? {
 }
 
 // A measure that's left out is 0.
-fn measure(element: Str, name: Str) -> F64 { number(attribute(element, name) else "0") }
+pub fn measure(element: Str, name: Str) -> F64 { number(attribute(element, name) else "0") }
 
 pub fn between(text: Str, before: Str, after: Str) -> Str? {
   (try text.cut_text(before).1).cut_text(after).0
