@@ -46,6 +46,7 @@ sheet draws that plan, with its holes and keys in those places, are only tested.
   The search is the same on every run, and none of the 21,780 chords needs 300.
 - **The sheet.** An inspector that shares no code with the program reads the SVG, and folds and glues
   it as a person would, by the dashes, the legend and the labels. It finds that:
+  - the lines to cut, and nothing else, are solid black
   - the legend has origami's usual dashes, and every fold matches it
   - every tab has one place and lands on it within 0.05 mm
   - each arm is hinged on a player's shoulder, and its mallet is on a key of the chord, which is

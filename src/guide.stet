@@ -51,7 +51,7 @@ pub fn diagram(strips: [Strip]) -> Html {
   var art = caption("From", point(-11.0, 2.0), 2.5)
   art.add(caption("above", point(-11.0, 5.0), 2.5))
   for strip in strips {
-    art.add(svg.outlined(strip.key_place().shape.map(p => p * scale), strip.ink))
+    art.add(svg.outlined(strip.key_place().shape.map(p => p * scale), strip.ink, :slate))
   }
 
   for strip in strips { art.add(ribbon(strip, 0, strip.arm.mallet().depth)) }
@@ -100,7 +100,7 @@ fn overlap(a: Slice, b: Slice) -> Bool {
     and min(b.near.left, b.far.left) - reach < max(a.near.right, a.far.right)
 }
 
-// Draws the part of an arm that's between two depths, with black edges.
+// Draws the part of an arm that's between two depths, with gray edges.
 fn ribbon(strip: Strip, from: Int, to: Int) -> Html {
   creases = strip.arm.panels.map(panel => panel.far).filter(crease => from < crease.depth < to)
   sections = [strip.arm.at(from)] + creases + [strip.arm.at(to)]
@@ -108,8 +108,8 @@ fn ribbon(strip: Strip, from: Int, to: Int) -> Html {
   right = sections.map(section => from_above(section.right, section.depth))
   var art = filled(left + right.reversed(), strip.ink)
   for i in 1..sections.size {
-    art.add(svg.line(left[i - 1..=i]))
-    art.add(svg.line(right[i - 1..=i]))
+    art.add(svg.line(left[i - 1..=i], :slate))
+    art.add(svg.line(right[i - 1..=i], :slate))
   }
 
   art

@@ -87,7 +87,7 @@ fn light_on_table(backdrop: Piece, arms: [Strip]) -> Html {
 
   // The keyboard's shadow has an outline, so no light shows where its neighbors meet it.
   keyboard = rectangle(0.0, back, right, front)
-  art.add(svg.outlined(keyboard.map(p => cast(vec3(p.x, p.y, top))), :black))
+  art.add(svg.outlined(keyboard.map(p => cast(vec3(p.x, p.y, top))), :black, :black))
   art.add(filled(apron().map(p => cast(on_front(p))), :black))
   art.add(filled(lip().map(p => cast(vec3(p.x, back, top - back + p.y))), :black))
   for strip in arms {
@@ -98,7 +98,7 @@ fn light_on_table(backdrop: Piece, arms: [Strip]) -> Html {
         spot(panel.far, 1.0),
         spot(panel.far, 0.0),
       ]
-      art.add(svg.outlined(corners.map(cast), :black))
+      art.add(svg.outlined(corners.map(cast), :black, :black))
     }
   }
 

@@ -120,7 +120,7 @@ fn Strip.artwork(self) -> Html {
   }
 
   art.add(filled(@stripe(0.0, 1.0, wrist - 1.0, wrist + 1.0), :white))
-  art.add(filled(@stripe(0.32, 0.68, wrist + 2.0, end - 0.6), :black))
+  art.add(filled(@stripe(0.32, 0.68, wrist + 2.0, end - 0.6), :wood))
   fist = [(0.0, 0.0), (1.0, 0.0), (1.0, 3.4), (0.75, 4.8), (0.25, 4.8), (0.0, 3.4)]
   art.add(filled(fist.map(((across, y)) => @on_strip(across, wrist + 1.0 + y)), :skin))
   art

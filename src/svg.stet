@@ -3,10 +3,12 @@
 import markup
 import ./plane { Point }
 
+// On the sheet, solid black means "cut here", so no picture is drawn in it.
 pub table Ink | hex: Str {
   black       | "#1c1230"
   white       | "#ffffff"
   gray        | "#c4c1cc"
+  slate       | "#6b6480"
   glow        | "#ffd98c"
   cream       | "#fff4d6"
   indigo      | "#35246b"
@@ -21,6 +23,7 @@ pub table Ink | hex: Str {
   coral       | "#ff5f52"
   lilac       | "#c596ff"
   skin        | "#b9743f"
+  wood        | "#8a4a1c"
 }
 
 pub fn number(x: F64) -> Text { x.to_fixed(3).without_trailing_zeros() }
@@ -33,12 +36,12 @@ pub fn filled(polygon: [Point], ink: Ink) -> Html {
   "<polygon points='{coordinates(polygon)}' fill='{ink.hex}'/>\n"
 }
 
-pub fn outlined(polygon: [Point], ink: Ink) -> Html {
-  "<polygon points='{coordinates(polygon)}' fill='{ink.hex}' stroke='{Ink.black.hex}' stroke-width='0.2'/>\n"
+pub fn outlined(polygon: [Point], ink: Ink, edge: Ink) -> Html {
+  "<polygon points='{coordinates(polygon)}' fill='{ink.hex}' stroke='{edge.hex}' stroke-width='0.2'/>\n"
 }
 
-pub fn line(ends: [Point]) -> Html {
-  "<polyline points='{coordinates(ends)}' stroke='{Ink.black.hex}' stroke-width='0.2' stroke-linecap='round'/>\n"
+pub fn line(ends: [Point], ink: Ink) -> Html {
+  "<polyline points='{coordinates(ends)}' stroke='{ink.hex}' stroke-width='0.2' stroke-linecap='round'/>\n"
 }
 
 pub fn moved(art: Html, by: Point) -> Html {
