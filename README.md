@@ -48,6 +48,7 @@ sheet draws that plan, with its holes and keys in those places, are only tested.
   it as a person would, by the dashes, the legend and the labels. It finds that:
   - the lines to cut, and nothing else, are solid black
   - the legend has origami's usual dashes, and every fold matches it
+  - every label and angle on a piece is black, with nothing painted over its middle
   - every tab has one place and lands on it within 0.05 mm
   - each arm is hinged on a player's shoulder, and its mallet is on a key of the chord, which is
     labeled with the right note and octave

@@ -114,6 +114,17 @@ test "the inspector cuts along the lines that a person sees" {
   }
 }
 
+test "the inspector notices a label that can't be read" {
+  svg = sheet(chords.parse("C"))
+  blot = "<polygon points='-4,-26 -1,-26 -1,-22 -4,-22' fill='#c4c1cc'/>"
+  for wrong in [
+    first_replaced(svg, "fill='#1c1230'>P<", "fill='#c4c1cc'>P<"),
+    first_replaced(svg, ">P</text>", ">P</text>\n{blot}"),
+  ] {
+    expect faults_of(wrong, "C E G") == [:label_is_illegible]
+  }
+}
+
 test "the inspector notices a diagram that isn't the model" {
   svg = sheet(chords.parse("C"))
   (before, some(rest)) = svg.cut_text(">above</text>\n") else panic("there's a diagram")

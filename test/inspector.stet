@@ -16,6 +16,7 @@ pub type Fault =
   | pieces_collide_on_sheet
   | cut_marks_mislead
   | fold_marks_mislead
+  | label_is_illegible
   | wall_falls_apart
   | tab_is_unmatched
   | tab_misses_its_place
@@ -38,6 +39,7 @@ pub fn faults(svg: Str, notes: [Text]) -> List<Fault> {
     :pieces_collide_on_sheet => can_be_cut_out(pieces)
     :cut_marks_mislead => cuts_are_clear(sheet)
     :fold_marks_mislead => folds_are_clear(sheet, pieces)
+    :label_is_illegible => sheet[..pieces.size].all(labels_show)
     :wall_falls_apart => is_in_one_piece(pieces[0])
     :tab_is_unmatched => labels_match(pieces)
     :tab_misses_its_place => tabs_land(pieces)
@@ -84,6 +86,18 @@ fn folds_are_clear(sheet: [Group], pieces: [Cutout]) -> Bool {
   is_conventional(read_legend(sheet))
     and sheet.any(group => group.says("Angles are from flat"))
     and pieces.all(piece => piece.creases.all(crease => crease.is_legible))
+}
+
+// `paper` reads every label and angle on a piece, so each has to be black, with nothing painted
+// over.
+fn labels_show(piece: Group) -> Bool {
+  for i, label in piece.marks {
+    if label.shape is not :words(_) { continue }
+    is_covered = piece.marks[i + 1..].any(later => later.covers(label.points[0]))
+    if is_covered or not is_black(label.ink()) { return false }
+  }
+
+  true
 }
 
 // Simple loops that keep clear of each other and of the edge can't cut anything else loose.
