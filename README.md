@@ -29,6 +29,7 @@ for easier cutting.
   spot where its own key is struck.
 - Those spots are at least 3 mm inside the marimba's edges, and at least 6 mm apart.
 - The paper between two of an arm's creases is as long as the gap between them, to a micron.
+- Laid flat, each arm is a strip with straight edges, and its creases run from edge to edge.
 
 The proofs start from the chord's notes and stop at the plan, which is a list of positions. They take
 the program's word for where a shoulder or a key is. That the name means those notes, and that the
@@ -36,8 +37,9 @@ sheet draws that plan, with its holes and keys in those places, are only tested.
 
 **Checked on every run,** with a proof that no weave skips the check:
 - From shoulder to mallet, any two arms are at least 1 mm apart sideways or 2 mm apart in height.
-  It's proved that the check misses no point on the way. It leaves out the flat tabs at each end.
-- Each arm goes over one arm, and under a different one.
+  It's proved that the check misses no point of those flat panels. It leaves out the flat tabs at each end.
+- Seen from above, each arm covers the middle of one arm, and has its own middle covered by a
+  different one. That they go on past each other, and so really cross, is only tested.
 
 **Only tested:**
 - **Reading a chord.** Every name, on every root and over every bass, is compared with a chord book

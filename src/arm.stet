@@ -29,6 +29,21 @@ spec fn is_root(length: Int, run: Int, rise: Int) -> Bool {
 // The panels are the upper arm, the forearm and the mallet's stick.
 pub type Arm { pub readonly panels: [Panel; 3] }
   claim @panels[0].far == @panels[1].near and @panels[1].far == @panels[2].near
+  // Laid flat, the elbow and the wrist run from edge to edge of a straight strip. That's the strip
+  // that's cut, since its outline has corners only at the shoulder and the mallet.
+  claim is_on_strip(self, @panels[0].far, @panels[0].length)
+  claim is_on_strip(self, @panels[1].far, @panels[0].length + @panels[1].length)
+
+spec fn is_on_strip(arm: Arm, section: Section, along: Int) -> Bool {
+  length = arm.panels[0].length + arm.panels[1].length + arm.panels[2].length
+  is_between(section.left, arm.shoulder().left, arm.mallet().left, along, length)
+    and is_between(section.right, arm.shoulder().right, arm.mallet().right, along, length)
+}
+
+// Whether `value` is `part / whole` of the way from `from` to `to`, to within a micron.
+spec fn is_between(value: Int, from: Int, to: Int, part: Int, whole: Int) -> Bool {
+  (value - from) * whole <= (to - from) * part < (value - from + 1) * whole
+}
 
 pub fn Arm.shoulder(self) -> Section { @panels[0].near }
 pub fn Arm.mallet(self) -> Section { @panels[2].far }
@@ -79,14 +94,24 @@ fn crease(shoulder: Section, mallet: Section, joint: Joint, along: Int, length: 
 fn between(from: Microns, to: Microns, part: Int, whole: Int) -> Microns {
   require 0 <= part <= whole and 0 < whole <= longest
   claim never panics
-  claim (result - from) * whole <= (to - from) * part < (result - from + 1) * whole
+  claim is_between(result, from, to, part, whole)
 
   from + ((to - from) * part).floor_div(whole)
+}
+
+// Whether the section is on the flat paper between the panel's two creases.
+spec fn is_on_panel(panel: Panel, section: Section) -> Bool {
+  (near, far) = (panel.near, panel.far)
+  (part, whole) = (section.depth - near.depth, far.depth - near.depth)
+  is_between(section.left, near.left, far.left, part, whole)
+    and is_between(section.right, near.right, far.right, part, whole)
+    and is_between(section.height, near.height, far.height, part, whole)
 }
 
 pub fn Panel.at(self, depth: Microns) -> Section {
   require @near.depth <= depth <= @far.depth
   claim never panics
+  claim result.depth == depth and is_on_panel(self, result)
   claim if depth == @near.depth { result == @near }
   claim if depth == @far.depth { result == @far }
 

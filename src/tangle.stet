@@ -26,7 +26,7 @@ spec fn is_over(a: Arm, b: Arm) -> Bool {
   }
 }
 
-// Whether some of `a` hides some of `b`, seen from above.
+// Whether `a` hides the middle of `b` somewhere, seen from above. Grazing its edge isn't enough.
 spec fn covers(a: Panel, b: Panel) -> Bool {
   any depth in max(a.near.depth, b.near.depth)..=min(a.far.depth, b.far.depth) {
     is_on_top(a.at(depth), b.at(depth))
@@ -34,7 +34,7 @@ spec fn covers(a: Panel, b: Panel) -> Bool {
 }
 
 spec fn is_on_top(a: Section, b: Section) -> Bool {
-  a.left < b.right and b.left < a.right and a.height >= b.height
+  a.left < b.middle() < a.right and a.height >= b.height
 }
 
 // The search below would be content with an arm that goes over and under the same one, and crosses
@@ -94,7 +94,10 @@ fn passes_over(a: Panel, b: Panel, deepest: Int) -> Bool? {
   depth = try crossing_depth(a, b)
   if depth > deepest { return none }
   (mine, theirs) = (a.at(depth), b.at(depth))
-  if mine.right <= theirs.left or theirs.right <= mine.left { return none }
+  if not (mine.left < theirs.middle() < mine.right and theirs.left < mine.middle() < theirs.right) {
+    panic("the middle lines meet there to a few microns, and an arm is far wider")
+  }
+
   mine.height > theirs.height
 }
 
