@@ -5,10 +5,13 @@
   to eight different notes, and they're doubled at the octave until there are eight keys.
 - Is an inversion another chord? We take it so: C, C/E and C/G each get a weave of their own.
 - How different must two weaves be? We take it that their eight folded arms never all have the same
-  shapes. Two chords can still share a pattern of which arm goes over which.
-- How much of a figure of light may the arms shade? We take their shadows to be part of the picture,
-  so long as a third of each head and an eighth of each chest are lit. Most heads are wholly lit,
-  but the darkest has 39% of its light, and the darkest chest 15%.
+  shapes. But 145 of the 396 named chords share their whole pattern of overs and unders with another,
+  as Db and Dm do. All 21,780 chords have only 6,361 patterns between them. The named chords could
+  each be given their own, by a table of which attempt of the search to keep.
+- How much of a figure of light may be in shadow? We keep every head and neck wholly lit. The arms'
+  shadows cross the chests, and may leave as little as an eighth of one, and the marimba's shadow
+  parts each chest from its legs. The search could refuse dark chests, but the marimba's shadow is
+  part of the design.
 
 ## Rules that must always hold
 1. The eight mallets rest on eight different keys, which play all of my chord and nothing else.

@@ -45,7 +45,7 @@ sheet draws that plan, with its holes and keys in those places, are only tested.
 - **Reading a chord.** Every name, on every root and over every bass, is compared with a chord book
   that's written by hand, in test/chord_book.stet.
 - **That the search finds a weave.** If it found none in 10,000 attempts, the command would panic.
-  The search is the same on every run, and none of the 21,780 chords needs 300.
+  The search is the same on every run, and none of the 21,780 chords needs 500.
 - **The sheet.** An inspector that shares no code with the program reads the SVG, and folds and glues
   it as a person would, by the dashes, the legend and the labels. It finds that:
   - the lines to cut, and nothing else, are solid black
@@ -65,10 +65,10 @@ sheet draws that plan, with its holes and keys in those places, are only tested.
   where its instructions put the torch. That checks which piece shows, and where the light falls,
   but not the patterns on the pieces.
 
-`stet test --scripts` inspects the sheets for the 396 chords that a seed can choose, and for 251
+`stet test --scripts` inspects the sheets for the 396 chords that a seed can choose, and for 256
 slash chords, clusters, eight-note chords and others that are slow to weave. It runs the search alone
 on 456 crowded chords, and fails if their weaves change. slow/every_chord.stet inspects all 21,780,
-in about eight minutes on four cores.
+in about ten minutes on four cores.
 
 Paper is taken to be stiff and to have no thickness, and the torch to be a point: nobody has yet
 built the model by hand.

@@ -1,6 +1,6 @@
 // Inspects the sheet for every chord that the command accepts: each set of two to eight notes, with
-// each of its notes in the bass. Run it after any change to the search, the players or the
-// measures.
+// each of its notes in the bass. Run it after any change to the search, the players, the torch or
+// the measures.
 import /test/chord_book
 import /test/survey { survey }
 

@@ -4,7 +4,10 @@ import ./survey { survey }
 
 // Of all the 21,780 chords, the first four take the search longest, and the others once did.
 const hardest: List<Text> = [
+  "A Bb F# Ab",
   "G A F",
+  "D B C Db",
+  "G Ab A E F F#",
   "Bb G Ab A",
   "G E F F#",
   "E F# G Ab A Bb",

@@ -21,7 +21,7 @@ const collar_height = 2.0
 const chest_height = 8.0
 
 // The arms are in front of the chests, so their shadows have to cross those. This floor isn't from
-// the spec: it's a little under the darkest chest of any chord.
+// the spec: it was set from the darkest chest that the program made.
 const min_chest_share = 1.0 / 8.0
 
 // Each player's head and chest come down on the table within half a meter. The frame shades none of
