@@ -37,7 +37,8 @@ sheet draws that plan, with its holes and keys in those places, are only tested.
 
 **Checked on every run,** with a proof that no weave skips the check:
 - From shoulder to mallet, any two arms are at least 1 mm apart sideways or 2 mm apart in height.
-  It's proved that the check misses no point of those flat panels. It leaves out the flat tabs at each end.
+  It's proved that the check misses no point of the paper on the way. It leaves out the tabs at each
+  end.
 - Seen from above, each arm covers the middle of one arm, and has its own middle covered by a
   different one. That they go on past each other, and so really cross, is only tested.
 
