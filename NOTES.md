@@ -1,26 +1,18 @@
 # Notes
 
 ## Open questions
-- Does "its own key" mean that no two mallets share one? We take it so. A chord therefore needs two
-  to eight different notes, and they're doubled at the octave until there are eight keys.
-- Is an inversion another chord? We take it so: C, C/E and C/G each get a weave of their own.
-- How different must two weaves be? We take it that their eight folded arms never all have the same
-  shapes. But 145 of the 396 named chords share their whole pattern of overs and unders with another,
-  as Db and Dm do. All 21,780 chords have only 6,361 patterns between them. The named chords could
-  each be given their own, by a table of which attempt of the search to keep.
-- How much of a figure of light may be in shadow? We keep every head and neck wholly lit. The arms'
-  shadows cross the chests, and may leave as little as an eighth of one, and the marimba's shadow
-  parts each chest from its legs. The search could refuse dark chests, but the marimba's shadow is
-  part of the design.
+None.
 
 ## Rules that must always hold
-1. The eight mallets rest on eight different keys, which play all of my chord and nothing else.
+1. The eight mallets rest on eight different keys, which play all of my chord and nothing else. So a
+   chord has two to eight different notes, and they're doubled at the octave until there are eight.
 2. Each arm, folded on its marks, reaches exactly its own key without stretching.
 3. No arm passes through another, and each goes over one arm and under another.
-4. No two chords make the same weave.
+4. No two chords make the same weave, and an inversion is another chord. Two weaves differ if their
+   folded arms differ in shape, even if they have the same pattern of overs and unders.
 5. The wall is still in one piece when I've cut the players out.
 6. The model stands unaided, and a torch behind it throws four figures on the table, with no shadow
-   on any head.
+   on any head or neck. The marimba's shadow may part each chest from its legs.
 7. Every tab has one place with the same label, and lands on it when the model is folded.
 8. The legend, the diagram and the preview tell the truth about the model that I fold, and the
    diagram shows me how to thread every crossing.

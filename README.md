@@ -21,6 +21,13 @@ Print on thin card. You need a craft knife and glue, and the instructions are on
 model is 19 cm wide, and every piece scales together, so you can fit the sheet to Letter, or to A3
 for easier cutting.
 
+## Limits
+- Each mallet has a key to itself, so a chord needs two to eight different notes.
+- An inversion is another chord: C, C/E and C/G each get a weave of their own.
+- No two chords have arms of the same shapes, but two may share a pattern of overs and unders.
+- The marimba's shadow parts each figure's chest from its legs, as the instrument hides a real
+  player's waist. Every head and neck is wholly lit.
+
 ## How sure it is
 **Proved,** of the planned model, for any chord that gets a sheet:
 - The eight keys are all different. They play every note of the chord and no other, with its bass
