@@ -1,10 +1,11 @@
 // These tests fold the sheet that's printed, with an inspector that knows nothing of the program.
-import vectors { vec3 }
+import vectors { vec2, vec3 }
 import /test/inspector { Fault, faults }
 import /test/light { table_y, torch }
 import /test/paper
 import /test/picture
 import /test/rays { Model }
+import /test/shapes { extent, is_inside }
 import ./chord as chords
 
 fn faults_of(svg: Str, notes: Str) -> List<Fault> {
@@ -165,6 +166,27 @@ test "the torch's light gets through the middle of every face" {
     face = vec3(hole[0].x, table_y(model) - 68.0, 0.0)
     expect model.first_hit(lamp, lamp.mix(face, 1.2)) is none
   }
+}
+
+// Returns how much of each chest is lit, by following a ray through every 0.2 mm of it.
+fn chests_by_rays(svg: Str) -> List<F64> {
+  model = Model(paper.build(picture.groups(svg)))
+  lamp = torch(svg, model.pieces[0])
+  hinges = model.pieces[4..].map(arm => arm.position(arm.creases[0].from).y)
+  List.filled_by(4, player => {
+    hole = model.pieces[0].holes()[player]
+    corner = vec2(extent(hole).0.x, min(hinges[2 * player], hinges[2 * player + 1]))
+    grid =
+      List.filled_by(200 * 40, i => corner + vec2(F64(i % 200) + 0.5, F64(i / 200) + 0.5) * 0.2)
+    chest = grid.filter(p => is_inside(p, hole))
+    lit = chest.count(p => model.first_hit(lamp, lamp.mix(vec3(p.x, p.y, 0.0), 1.2)) is none)
+    F64(lit) / F64(chest.size)
+  })
+}
+
+test "the torch lights at least half of every chest" {
+  svg = sheet(chords.parse(each("C", "F#m", "Cm/G", "C Eb", "C Db D Eb E F F# G")))
+  expect chests_by_rays(svg).filter(share => share < 0.5) == []
 }
 
 test "a mallet's stick isn't drawn as a line to cut along" {
