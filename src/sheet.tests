@@ -1,12 +1,14 @@
 // These tests fold the sheet that's printed, with an inspector that knows nothing of the program.
 import vectors { vec2, vec3 }
 import /test/inspector { Fault, faults }
-import /test/light { table_y, torch }
+import /test/light { figures, table_y, torch }
 import /test/paper
 import /test/picture
 import /test/rays { Model }
+import /test/shade { lit_share }
 import /test/shapes { extent, is_inside }
 import ./chord as chords
+import ./plane { rectangle }
 
 fn faults_of(svg: Str, notes: Str) -> List<Fault> {
   faults(svg, notes.words().map(note => "{note}"))
@@ -187,6 +189,23 @@ fn chests_by_rays(svg: Str) -> List<F64> {
 test "the torch lights at least half of every chest" {
   svg = sheet(chords.parse(each("C", "F#m", "Cm/G", "C Eb", "C Db D Eb E F F# G")))
   expect chests_by_rays(svg).filter(share => share < 0.5) == []
+}
+
+test "the inspector's areas agree with its rays" {
+  svg = sheet(chords.parse(each("C", "Cm/G", "Dm")))
+  model = Model(paper.build(picture.groups(svg)))
+  by_rays = chests_by_rays(svg)
+  for i, figure in figures(model, torch(svg, model.pieces[0])) {
+    expect figure is some(lit) and (lit.chest - by_rays[i]).abs() < 0.01
+  }
+}
+
+test "the inspector counts the dark once where shadows overlap, and only inside the hole" {
+  hole = rectangle(0.0, 0.0, 8.0, 20.0)
+  shadows = [rectangle(-5.0, 0.0, 3.0, 30.0), rectangle(1.0, 0.0, 4.0, 30.0)]
+  expect lit_share(hole, 4.0, 12.0, shadows) == 0.5
+  expect lit_share(hole, 4.0, 12.0, shadows + [rectangle(6.0, 11.0, 9.0, 15.0)]) == 30.0 / 64.0
+  expect lit_share(hole, 4.0, 12.0, [rectangle(0.0, 12.0, 8.0, 20.0)]) == 1.0
 }
 
 test "a mallet's stick isn't drawn as a line to cut along" {

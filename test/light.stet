@@ -3,6 +3,7 @@ import vectors { vec2, vec3 }
 import ./paper { Cutout }
 import ./picture { between, number }
 import ./rays { Model }
+import ./shade { lit_share, shadows_of }
 import ./shapes { Flat, Solid, extent, is_inside }
 
 // The torch is in line with the middle of the wall.
@@ -20,23 +21,34 @@ pub fn table_y(model: Model) -> F64 { extent(model.pieces[0].outline()).1.y }
 const collar_height = 2.0
 const chest_height = 8.0
 
-// The arms are in front of the chests, so their shadows have to cross those. This floor isn't from
-// the spec: it was set from the darkest chest that the program made.
-const min_chest_share = 1.0 / 8.0
+// This is the owner's figure.
+const min_chest_share = 0.5
 
 // Each player's head and chest come down on the table within half a meter. The frame shades none of
-// either, and the arms shade none of the head and leave some of the chest.
+// either, and the arms shade none of the head and at most half of the chest.
 pub fn throws_four_figures(model: Model, torch: Solid) -> Bool {
-  wall = model.pieces[0]
-  hinges = model.pieces[4..].map(arm => arm.position(arm.creases[0].from))
-  wall.holes().all(hole => {
+  figures(model, torch).all(found => {
+    found is some(figure) and figure.head == 1.0 and figure.chest >= min_chest_share
+  })
+}
+
+// The share of each part that's lit, by area.
+pub data Figure { head: F64, chest: F64 }
+
+// Returns a figure for each hole, or none if it has no shoulder or its light is lost to the frame.
+pub fn figures(model: Model, torch: Solid) -> List<Figure?> {
+  arms = model.pieces[4..]
+  hinges = arms.map(arm => arm.position(arm.creases[0].from))
+  shadows = arms.flat_map(arm => shadows_of(arm, torch))
+  model.pieces[0].holes().map(hole => {
     (low, high) = extent(hole)
-    shoulders = hinges.filter(hinge => low.x <= hinge.x <= high.x).map(hinge => hinge.y)
-    top = shoulders.min() else return false
-    levels = [low.y, top - collar_height, top, top + chest_height]
-    shares =
-      List.filled_by(3, i => lit_share(model, torch, points_in(hole, levels[i], levels[i + 1])))
-    shares is [some(head), some(_), some(chest)] and head == 1.0 and chest >= min_chest_share
+    top = try hinges.filter(hinge => low.x <= hinge.x <= high.x).map(hinge => hinge.y).min()
+    upper_body = points_in(hole, low.y, top) + points_in(hole, top, top + chest_height)
+    if not upper_body.all(p => clears_frame(model, torch, p)) { return none }
+    Figure {
+      head: lit_share(hole, low.y, top - collar_height, shadows),
+      chest: lit_share(hole, top, top + chest_height, shadows),
+    }
   })
 }
 
@@ -57,20 +69,11 @@ fn points_in(hole: [Flat], top: F64, bottom: F64) -> List<Flat> {
   points
 }
 
-// Returns the share of these points on the wall whose light gets past the arms, or none if any of
-// it hits the frame or misses the table.
-fn lit_share(model: Model, torch: Solid, points: [Flat]) -> F64? {
-  var lit = 0
-  for p in points {
-    // The ray starts just past the wall, since `p` may be on the very edge of the hole.
-    start = torch.mix(vec3(p.x, p.y, 0.0), 1.0001)
-    landing = torch.mix(start, (table_y(model) - torch.y) / (start.y - torch.y))
-    if not -500.0 < landing.z < 0.0 { return none }
-    match model.first_hit(start, landing) {
-      none => lit += 1
-      some(piece) => if piece < 4 { return none }
-    }
-  }
-
-  F64(lit) / F64(points.size)
+// Whether the light through this point of the wall is headed for the table, and isn't stopped by
+// the frame.
+fn clears_frame(model: Model, torch: Solid, p: Flat) -> Bool {
+  // The ray starts just past the wall, since `p` may be on the very edge of the hole.
+  start = torch.mix(vec3(p.x, p.y, 0.0), 1.0001)
+  landing = torch.mix(start, (table_y(model) - torch.y) / (start.y - torch.y))
+  -500.0 < landing.z < 0.0 and model.first_hit(start, landing) is not some(0..=3)
 }
