@@ -1,7 +1,7 @@
 // The four musicians, as outlines on the wall. A point's y is its height above the table.
 import random
 import ./plane { Point, Polygon, bounds, heading, point, points }
-import ./shadows { Span }
+import ./shadows { Span, row_height }
 
 type Headwear = bare | headdress | fedora | sombrero
 
@@ -76,6 +76,26 @@ fn Player.half_head(self, side: Int) -> Polygon {
 pub fn Player.under_head(self) -> Span {
   (low, high) = bounds(@half_head(-1) + @half_head(1))
   Span { left: low.x, right: high.x, height: @neck().y }
+}
+
+const chest_height = 8.0
+
+// Returns the rows of the hole from the level of the higher shoulder down to `chest_height` below.
+pub fn Player.chest(self) -> List<Span> {
+  top = F64(max(@shoulder(-1).height, @shoulder(1).height))
+  (left, right) = (@half(-1), @half(1))
+  count = (chest_height / row_height).round().to_int() else panic("the height is finite")
+  List.filled_by(count, row => {
+    height = top - row_height * (F64(row) + 0.5)
+    Span { left: x_at(left, height), right: x_at(right, height), height }
+  })
+}
+
+// Returns where one side of the outline first comes down past a height that's below the crown.
+fn x_at(side: [Point], height: F64) -> F64 {
+  i = side.find_where(p => p.y < height) else panic("the outline goes down to the floor")
+  (above, below) = (side[i - 1], side[i])
+  above.mix(below, (above.y - height) / (above.y - below.y)).x
 }
 
 // Returns one side of the outline, from the crown to between the legs.

@@ -1,6 +1,6 @@
 // Where the arms' shadows fall in the figures of light. A shadow is given as the part of the wall
 // whose light it stops.
-import ./arm { Arm, Section, mm }
+import ./arm { Arm, Panel, Section, mm }
 import ./measures { marimba_width, torch_distance, torch_height }
 import ./plane { point }
 
@@ -10,14 +10,44 @@ pub data Span { left: F64, right: F64, height: F64 }
 // Whether the arm stops any of the light that passes through the wall straight above `span`.
 pub fn shades_above(arm: Arm, span: Span) -> Bool {
   arm.panels.any(panel => {
-    (near, far) = (shadow(panel.near), shadow(panel.far))
-    (low, high) = if near.height < far.height { (near, far) } else { (far, near) }
-    if high.height <= span.height { return false }
-
-    // Only the part of the shadow from `bottom` to `high` is above the span.
-    bottom = if low.height < span.height { level_between(low, high, span.height) } else { low }
-    min(bottom.left, high.left) < span.right and span.left < max(bottom.right, high.right)
+    (left, right) = shaded_between(panel, span.height, F64.infinity()) else return false
+    left < span.right and span.left < right
   })
+}
+
+// A part of a hole is measured in rows that are this high, with a span along the middle of each.
+pub const row_height = 0.1
+
+// Returns the share of the rows whose light gets past the arms. A shadow that slants across a row
+// is taken to fill that row's height all the way, so this errs on the dark side.
+pub fn lit_share(rows: [Span], arms: [Arm]) -> F64 {
+  panels = arms.flat_map(arm => copy arm.panels[..])
+  rows.sum(row => lit_width(row, panels)) / rows.sum(row => row.right - row.left)
+}
+
+fn lit_width(row: Span, panels: [Panel]) -> F64 {
+  (bottom, top) = (row.height - row_height / 2.0, row.height + row_height / 2.0)
+  shadows = panels.filter_map(panel => shaded_between(panel, bottom, top))
+
+  // Everything to the left of `x` has been counted, so shadows that overlap count once.
+  var lit = 0.0, x = row.left
+  for (left, right) in shadows.sorted_by(shadow => shadow.0) {
+    if left >= row.right { break }
+    if left > x { lit += left - x }
+    x = max(x, right)
+  }
+
+  if x < row.right { lit + (row.right - x) } else { lit }
+}
+
+// Returns how far left and right a panel's shadow reaches between two heights.
+fn shaded_between(panel: Panel, bottom: F64, top: F64) -> (F64, F64)? {
+  (near, far) = (shadow(panel.near), shadow(panel.far))
+  (low, high) = if near.height < far.height { (near, far) } else { (far, near) }
+  if high.height <= bottom or top <= low.height { return none }
+  from = if low.height < bottom { level_between(low, high, bottom) } else { low }
+  to = if top < high.height { level_between(low, high, top) } else { high }
+  (min(from.left, to.left), max(from.right, to.right))
 }
 
 fn level_between(low: Span, high: Span, height: F64) -> Span {

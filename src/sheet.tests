@@ -5,10 +5,11 @@ import /test/light { figures, table_y, torch }
 import /test/paper
 import /test/picture
 import /test/rays { Model }
-import /test/shade { lit_share }
+import /test/shade
 import /test/shapes { extent, is_inside }
 import ./chord as chords
 import ./plane { rectangle }
+import ./shadows
 
 fn faults_of(svg: Str, notes: Str) -> List<Fault> {
   faults(svg, notes.words().map(note => "{note}"))
@@ -200,12 +201,23 @@ test "the inspector's areas agree with its rays" {
   }
 }
 
+// If it found too little, a chord whose chests are 55% lit could lose the sheet that it's had.
+test "the program finds a little less light on a chest than the inspector does" {
+  held = chords.parse(each("C", "Cm/G", "Dm", "Ab", "C# C", "B C D E F G A Eb"))
+  (woven, svg) = (weave.for_chord(held), sheet(held))
+  model = Model(paper.build(picture.groups(svg)))
+  for i, figure in figures(model, torch(svg, model.pieces[0])) {
+    found = shadows.lit_share(woven.players[i].chest(), woven.arms)
+    expect figure is some(lit) and lit.chest - 0.05 < found <= lit.chest
+  }
+}
+
 test "the inspector counts the dark once where shadows overlap, and only inside the hole" {
   hole = rectangle(0.0, 0.0, 8.0, 20.0)
-  shadows = [rectangle(-5.0, 0.0, 3.0, 30.0), rectangle(1.0, 0.0, 4.0, 30.0)]
-  expect lit_share(hole, 4.0, 12.0, shadows) == 0.5
-  expect lit_share(hole, 4.0, 12.0, shadows + [rectangle(6.0, 11.0, 9.0, 15.0)]) == 30.0 / 64.0
-  expect lit_share(hole, 4.0, 12.0, [rectangle(0.0, 12.0, 8.0, 20.0)]) == 1.0
+  dark = [rectangle(-5.0, 0.0, 3.0, 30.0), rectangle(1.0, 0.0, 4.0, 30.0)]
+  expect shade.lit_share(hole, 4.0, 12.0, dark) == 0.5
+  expect shade.lit_share(hole, 4.0, 12.0, dark + [rectangle(6.0, 11.0, 9.0, 15.0)]) == 30.0 / 64.0
+  expect shade.lit_share(hole, 4.0, 12.0, [rectangle(0.0, 12.0, 8.0, 20.0)]) == 1.0
 }
 
 test "a mallet's stick isn't drawn as a line to cut along" {
