@@ -7,7 +7,7 @@ import ./keyboard { Key, Keyboard, plays, plays_in_any_order, share_out }
 import ./measures { marimba_height }
 import ./tangle { all_crossings_show, all_weave, are_woven }
 import ./players { Player, Shoulder, shoulder_at, shoulder_width }
-import ./shadows { Span, shades_above }
+import ./shadows { Span, lit_share, shades_above }
 
 // `keys[i]` is the key that `arms[i]` plays. The arms are in the order of their shoulders.
 pub type Weave {
@@ -24,6 +24,7 @@ pub type Weave {
     every j in 0..i { never_touch(@arms[i], @arms[j]) }
   }
   claim are_woven(@arms)
+  claim every player in @players { is_half_lit(player, @arms) }
 
 // Whether the arm's first crease is the whole of the shoulder's edge, on the wall.
 spec fn leaves(arm: Arm, shoulder: Shoulder) -> Bool {
@@ -43,6 +44,10 @@ spec fn rests_on(arm: Arm, keyboard: Keyboard, key: Key) -> Bool {
     and neck.height == 1000 * marimba_height
 }
 
+// Any arm can shade a chest, so this is asked of the whole weave. Asking it of each pose, as for
+// the heads, would also change the weaves that pass, and people may have printed those.
+fn is_half_lit(player: Player, arms: [Arm]) -> Bool { lit_share(player.chest(), arms) >= 0.5 }
+
 fn Weave.of(players: [Player], keyboard: Keyboard, keys: [Key], arms: [Arm]) -> Weave? {
   require players.size == 4 and arms.size == 8 and keys.size == 8
   proved require every key in keys { keyboard.has(key) }
@@ -57,6 +62,7 @@ fn Weave.of(players: [Player], keyboard: Keyboard, keys: [Key], arms: [Arm]) -> 
   }
 
   if not (all_weave(arms) and all_crossings_show(arms)) { return none }
+  if not players.all(player => is_half_lit(player, arms)) { return none }
   Weave { players, keyboard, keys, arms }
 }
 

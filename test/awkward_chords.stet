@@ -4,6 +4,10 @@ import ./survey { survey }
 
 // Of all the 21,780 chords, the first four take the search longest, and the others once did.
 const hardest: List<Text> = [
+  "A G",
+  "Db D Eb B C",
+  "E F D",
+  "Bb Eb E F F# G Ab",
   "A Bb F# Ab",
   "G A F",
   "D B C Db",

@@ -7,7 +7,7 @@ import ./chord_book { Entry, of_size, semitones }
 
 // This is the checksum of the weaves as they were when slow/every_chord.stet last passed. Only that
 // script shows that no chord is left without a weave, so run it before you change this.
-const surveyed: u32 = 3333847962
+const surveyed: u32 = 2487594917
 
 fn main() -> u8 {
   chords = of_size(2) + of_size(3).filter(has_neighbors)
