@@ -1,5 +1,8 @@
 // These tests run the real main on a simulated machine.
+import crc { crc32 }
 import server/scenarios { CommandResult, read_file, run_command }
+import /test/inspector { faults }
+import /test/preview_inspector { mismatches }
 
 fn with_tool(scene: fn()) { scenarios.run(main, autostart: false, scene) }
 
@@ -35,11 +38,54 @@ test "--preview draws the model instead of the sheet" with scenarios {
   })
 }
 
+fn saved(words: Str) -> Text {
+  expect run_command("{words} -o saved.svg") == CommandResult {}
+  read_file("saved.svg") else panic("it was saved")
+}
+
+test "a saved sheet folds into a model whose heads and chests are lit" with scenarios {
+  (words, notes) = each(
+    ("C", "C E G"),
+    ("F#m", "F♯ A C♯"),
+    ("Cm/G", "G C E♭"),
+    ("C Eb", "C E♭"),
+    ("C Db D Eb E F F# G", "C D♭ D E♭ E F F♯ G"),
+  )
+  with_tool(() => {
+    expect faults(saved(words), notes.words().map(note => "{note}")) == []
+  })
+}
+
+test "a saved preview has the light of the saved sheet's model" with scenarios {
+  with_tool(() => {
+    expect mismatches(saved("C --preview"), saved("C"), 1.5).first_items(3) == []
+  })
+}
+
+// People may have printed these. The checksums are from before the search looked at the chests.
+test "a chord whose chests were 55% lit keeps its sheet and its preview" with scenarios {
+  kept: (Str, u32, u32) = each(
+    ("D", 3012962437, 3563093675),
+    ("F", 2879836528, 2080394006),
+    ("Dm", 1280053309, 2415634458),
+    ("E F", 542429018, 3829311946),
+    ("C6/9", 382073757, 4178942636),  // This is the named chord that's nearest to 55%.
+    ("Db A", 3998328910, 769759077),  // Of them all, the program finds this one darkest.
+  )
+  (words, sheet_sum, preview_sum) = kept
+  with_tool(() => {
+    expect crc32(0, saved(words)) == sheet_sum
+    expect crc32(0, saved("{words} --preview")) == preview_sum
+  })
+}
+
 test "a mistake is explained, and nothing is written" with scenarios {
   with_tool(() => {
     expect run_command("C C -o sheet.svg") == refusal("a chord needs at least two different notes")
     expect run_command("H7 -o sheet.svg").stderr.starts_with("marimba: can't read \"H7\"")
     expect run_command("C --seed 1 -o sheet.svg").exit_code == 2
+    nine = run_command("C Db D Eb E F F# G Ab -o sheet.svg")
+    expect nine.exit_code == 2 and nine.stdout.is_empty() and nine.stderr.contains("eight")
     expect read_file("sheet.svg") is none
     expect run_command("C -o missing/sheet.svg").exit_code == 1
   })
