@@ -1,0 +1,21 @@
+// Checks that no named chord takes as long as a second. Run it on a machine that's otherwise idle.
+import /src/chord
+import /src/preview { preview }
+import /src/sheet { sheet }
+import /test/chord_book
+
+fn main() -> u8 {
+  var slowest: (Duration, Text) = (0s, "")
+  for entry in chord_book.named() {
+    held = chord.parse(entry.text) catch _ { panic("a named chord can be read") }
+    for is_preview in [false, true] {
+      start = Clock.monotonic()
+      picture = if is_preview { preview(held) } else { sheet(held) }
+      taken = Clock.monotonic() - start
+      if taken > slowest.0 { slowest = (taken, "{entry.text}, in {picture.size} bytes") }
+    }
+  }
+
+  Console.print("The slowest took {slowest.0}: {slowest.1}")
+  if slowest.0 < 1s { 0 } else { 1 }
+}
