@@ -38,9 +38,13 @@ test "--preview draws the model instead of the sheet" with scenarios {
   })
 }
 
+// A thorough run also damages the file, and the inspectors can only read an SVG that's whole. So
+// this checks that it's what the command prints before they see it.
 fn saved(words: Str) -> Text {
+  printed = run_command(words).stdout
   expect run_command("{words} -o saved.svg") == CommandResult {}
-  read_file("saved.svg") else panic("it was saved")
+  expect read_file("saved.svg") == printed
+  printed
 }
 
 test "a saved sheet folds into a model whose heads and chests are lit" with scenarios {
