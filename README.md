@@ -27,6 +27,9 @@ for easier cutting.
 - No two chords have arms of the same shapes, but two may share a pattern of overs and unders.
 - The marimba's shadow parts each figure's chest from its legs, as the instrument hides a real
   player's waist. Every head and neck is wholly lit.
+- The arms' shadows cross the chests, but leave at least half of each one lit, by area, if the torch
+  is where the sheet says. A chest is the 8 mm of a player that's below the higher shoulder.
+- Each of the 396 named chords takes less than a second. Some other chords, such as `A G`, take a few.
 
 ## How sure it is
 **Proved,** of the planned model, for any chord that gets a sheet:
@@ -48,12 +51,17 @@ sheet draws that plan, with its holes and keys in those places, are only tested.
   end.
 - Seen from above, each arm covers the middle of one arm, and has its own middle covered by a
   different one. That they go on past each other, and so really cross, is only tested.
+- By the program's own measure, the arms leave at least half of each chest lit. That the measure is
+  right, and errs only on the dark side, is only tested.
 
 **Only tested:**
 - **Reading a chord.** Every name, on every root and over every bass, is compared with a chord book
   that's written by hand, in test/chord_book.stet.
 - **That the search finds a weave.** If it found none in 10,000 attempts, the command would panic.
-  The search is the same on every run, and none of the 21,780 chords needs 500.
+  The search is the same on every run, and none of the 21,780 chords needs 750.
+  slow/named_speed.stet checks that no named chord takes as long as a second.
+- **That a sheet whose chests are all 55% lit doesn't change.** Six such chords' sheets and previews
+  are held to their checksums.
 - **The sheet.** An inspector that shares no code with the program reads the SVG, and folds and glues
   it as a person would, by the dashes, the legend and the labels. It finds that:
   - the lines to cut, and nothing else, are solid black
@@ -67,16 +75,16 @@ sheet draws that plan, with its holes and keys in those places, are only tested.
   - the diagram shows which arm is on top at every crossing, with none hidden under a third arm
   - the wall is in one piece, and the model has to tilt by 20° to fall
   - the torch's light through each head and chest clears the marimba and reaches the table, and the
-    arms' shadows leave all of each head and at least an eighth of each chest
+    arms' shadows leave all of each head and at least half of each chest, by exact area
   - no two chords have the same folded arms
 - **The preview.** For four chords, a point every 1.5 mm is compared with the folded sheet, lit from
   where its instructions put the torch. That checks which piece shows, and where the light falls,
   but not the patterns on the pieces.
 
-`stet test --scripts` inspects the sheets for the 396 chords that a seed can choose, and for 256
+`stet test --scripts` inspects the sheets for the 396 chords that a seed can choose, and for 260
 slash chords, clusters, eight-note chords and others that are slow to weave. It runs the search alone
 on 456 crowded chords, and fails if their weaves change. slow/every_chord.stet inspects all 21,780,
-in about ten minutes on four cores.
+in about fifteen minutes on four cores.
 
 Paper is taken to be stiff and to have no thickness, and the torch to be a point: nobody has yet
 built the model by hand.
