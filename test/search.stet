@@ -1,16 +1,14 @@
-// Runs the search alone, with a tenth of its attempts, on the chords that crowd the mallets most.
+// Runs the search alone, with a tenth of its attempts, and checks that its weaves haven't changed.
 import cores
 import crc { crc32 }
 import /src/chord
 import /src/weave
-import ./chord_book { Entry, of_size, semitones }
+import ./chord_book { Entry }
 
-// This is the checksum of the weaves as they were when slow/every_chord.stet last passed. Only that
-// script shows that no chord is left without a weave, so run it before you change this.
-const surveyed: u32 = 2487594917
-
-fn main() -> u8 {
-  chords = of_size(2) + of_size(3).filter(has_neighbors)
+// Returns an exit code. `surveyed` is the checksum of the weaves as they were when
+// slow/every_chord.stet last passed. Only that script shows that no chord is left without a weave,
+// so run it before you change a checksum.
+pub fn check_weaves(chords: [Entry], surveyed: u32) -> u8 {
   var checksum = u32(0), problems = 0
   for i, joints in cores.map(chords, entry => joints_of(entry)) {
     if joints is some(text) {
@@ -28,11 +26,6 @@ fn main() -> u8 {
 
   Console.print("{chords.size} chords, {problems} problems")
   if problems == 0 { 0 } else { 1 }
-}
-
-fn has_neighbors(entry: Entry) -> Bool {
-  pitches = entry.keys.map(key => semitones(key))
-  pitches.any(pitch => pitches.has((pitch + 1) % 12))
 }
 
 fn joints_of(entry: Entry) -> Text? {
