@@ -21,6 +21,15 @@ None.
 9. A sheet that I printed earlier, with all four chests at least 55% lit, is still my chord's sheet,
    and has the same preview.
 10. Every chord gets a sheet, and no named chord takes as long as a second.
+11. Glued together, a kit is my sheet's model at twice the size, on either paper, and keeps every rule
+    that the sheet's model keeps. The torch's distance and height double too.
+12. Each tab in a kit has exactly one place, on whatever page, and lands on it. No label is used for
+    two joints.
+13. A seam's parts overlap by at least 8 mm on every face that it crosses, and the pattern runs on
+    across it. No seam or overlap touches a player's hole or another tab's place. Arms have no seams.
+14. The threading steps name every crossing exactly once, and following them gives the diagram's
+    weave. Two arms cross wherever their middle lines cross, seen from above, anywhere from the
+    shoulder's fold to the mallet's.
 
 ## Other rules
 - The model depends only on the notes and the bass, so C6 and `C A G E` give the same one. A seed
@@ -35,3 +44,14 @@ None.
 - The preview shows only the light that goes through the players, and none that spills round the wall.
 - The search measures a chest a little low, so it may pass over a weave that's only just half lit.
 - A bad command line or chord exits with 2, and output that can't be written exits with 1.
+- Every kit has the same number of pages, so a new one replaces an old one. Other files in its folder
+  are left alone. If a page can't be saved, no steps are printed.
+- `--paper` is `a4` or `letter`, and needs `--kit`. `--kit` can't go with `-o` or `--preview`. A
+  refusal writes nothing.
+- On a kit's pages, nothing is printed within 8 mm of an edge, no pieces overlap, and no lettering is
+  under 3 mm. Each gives the chord, its own number and a 50 mm bar. One is the guide, with nothing to
+  cut out.
+- A kit has one gauge for each different angle that's printed on its arms, and no others. The marked
+  corner measures 180° less that angle, and both its sides are at least 12 mm long.
+- The steps take the order with the fewest "under"s. Of orders that tie, they take the one with the
+  lowest first arm, then the lowest second, and so on.
