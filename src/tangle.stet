@@ -102,7 +102,7 @@ fn passes_over(a: Panel, b: Panel, deepest: Int) -> Bool? {
 }
 
 // Returns the depth at which two panels' middle lines cross.
-fn crossing_depth(a: Panel, b: Panel) -> Int? {
+pub fn crossing_depth(a: Panel, b: Panel) -> Int? {
   near = max(a.near.depth, b.near.depth)
   far = min(a.far.depth, b.far.depth)
   if near >= far { return none }

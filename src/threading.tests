@@ -1,0 +1,60 @@
+import ./chord
+import ./strips { strips }
+import ./weave
+
+fn lines_for(words: Str) -> List<Text> {
+  held = chord.parse(words)
+  threading_steps(strips(weave.for_chord(held), held))
+}
+
+test "each arm's line lists its crossings with the arms before it, and then its key" {
+  expect lines_for("C") == [
+    "Arm 1: to C4",
+    "Arm 4: over 1, to E4",
+    "Arm 5: to G2",
+    "Arm 8: over 5, to C3",
+    "Arm 6: over 8, to C2",
+    "Arm 7: over 6, under 5, to G3",
+    "Arm 2: over 4, over 7, to E3",
+    "Arm 3: over 2, under 1, to G5",
+  ]
+}
+
+// Returns the words for each crossing of two arms, in the line of whichever is glued later.
+fn moves_between(lines: [Text], a: Int, b: Int) -> List<Text> {
+  lines.flat_map(line => {
+    (arm, some(moves)) = line.cut_text(": ") else panic("a line has a colon")
+    other = if arm == "Arm {a}" { b } else if arm == "Arm {b}" { a } else { return [] }
+    moves.split_text(", ").filter(move => move.ends_with("er {other}")).map(move => "{move}")
+  })
+}
+
+test "two arms that cross twice are named twice" {
+  expect moves_between(lines_for("G A C D F#"), 7, 8).size == 2
+  expect moves_between(lines_for("A Bb B C Db F Ab"), 5, 6) == ["over 5", "over 5"]
+}
+
+// The first two pairs end less than a micron past each other, and less than a micron short. The
+// third cross by five microns, and cross back.
+test "a crossing counts right up to the mallet's fold, however slight it is" {
+  expect moves_between(lines_for("Db E F F# C"), 2, 5).size == 1
+  expect moves_between(lines_for("Bb B C F# G"), 4, 6).size == 0
+  expect moves_between(lines_for("Bb B C Db D G"), 1, 2).size == 2
+}
+
+type SmallArm = Int where 0 <= it < 4
+
+test "the order has the fewest unders, and then the lowest arms" (
+  pairs: List<(SmallArm, SmallArm)>,
+) {
+  found = pairs.map(((upper, lower)) => Crossing { upper, lower, depth: 0 })
+  lists = List.filled_by(256, n => copy [n / 64, n / 16 % 4, n / 4 % 4, n % 4][..])
+  orders = lists.filter(order => Set.of(order).size == 4)
+  ranked = orders.map(order => {
+    unders =
+      pairs.count(((upper, lower)) => (order.find(lower) else 0) > (order.find(upper) else 0))
+    (unders, copy order)
+  })
+
+  expect steps(found, [0, 1, 2, 3]).map(step => step.arm) == ranked.sorted()[0].1
+}
