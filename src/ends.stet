@@ -1,10 +1,8 @@
 // The two end panels. They're the marimba's sides, and they run back to hold the wall upright.
-import markup
 import ./measures { marimba_back, marimba_front, marimba_height, marimba_width }
 import ./patterns { Band }
-import ./piece { Fold, Patch, Piece, flap }
+import ./piece { Fold, Paint, Patch, Piece, flap, paint }
 import ./plane { Point, Polygon, diamond, point, points }
-import ./svg { filled }
 
 // `outward` is the direction in x that the printed side faces. The rest are its joints' labels.
 pub table End | x: Int        | outward: F64 | wall: Str | top: Str | front: Str {
@@ -79,16 +77,16 @@ pub fn End.body(self) -> Polygon {
   corners.map(p => @at(p.x, p.y))
 }
 
-fn End.artwork(self) -> Html {
-  var art = filled(@body(), :turquoise)
+fn End.artwork(self) -> List<Paint> {
+  var art: List<Paint> = [paint(@body(), :turquoise)]
   near = @at(2.0, 0.0).x
   far = @at(front - tab_width - 2.0, 0.0).x
-  art.add(Band { left: near, top: -17.0, right: far, bottom: -5.0, count: 5 }.diamonds([
+  art.append(Band { left: near, top: -17.0, right: far, bottom: -5.0, count: 5 }.diamonds([
     :pink,
     :yellow,
   ]))
-  art.add(Band { left: near, top: 0.0, right: far, bottom: -3.0, count: 15 }.teeth([:indigo]))
-  art.add(filled(diamond(@at(8.1, 28.0), 6.1, 6.0), :yellow))
-  art.add(filled(diamond(@at(8.1, 28.0), 2.4, 2.4), :pink))
+  art.append(Band { left: near, top: 0.0, right: far, bottom: -3.0, count: 15 }.teeth([:indigo]))
+  art.push(paint(diamond(@at(8.1, 28.0), 6.1, 6.0), :yellow))
+  art.push(paint(diamond(@at(8.1, 28.0), 2.4, 2.4), :pink))
   art
 }

@@ -1,16 +1,15 @@
 // The marimba, as one piece: a lip that stiffens the back, the keyboard, and then the front, with
 // its legs and resonators. Its x is the model's, and on the keyboard its y is the depth.
-import markup
 import ./ends { End }
 import ./keyboard { Key, Keyboard }
 import ./measures {
   key_spacing, marimba_back, marimba_front, marimba_height, marimba_width, row_divide,
 }
 import ./patterns { Band }
-import ./piece { Fold, Piece, flap }
+import ./piece { Fold, Paint, Piece, flap, paint }
 import ./plane { Polygon, diamond, point, points, rectangle }
 import ./strips { Strip }
-import ./svg { Ink, filled }
+import ./svg { Ink }
 
 const width = F64(marimba_width)
 const back = F64(marimba_back)
@@ -43,7 +42,7 @@ pub fn marimba(keyboard: Keyboard, strips: [Strip]) -> Piece {
     folds,
     tabs,
     places,
-    artwork: "{top_artwork(keyboard)}{front_artwork()}",
+    artwork: top_artwork(keyboard) + front_artwork(),
   }
 }
 
@@ -80,8 +79,8 @@ fn lower_edge() -> Polygon {
 // Returns the outline of the front, without its tabs.
 pub fn apron() -> Polygon { points([(width, front), (0.0, front)]) + lower_edge() }
 
-fn front_artwork() -> Html {
-  var art = filled(apron(), :indigo)
+fn front_artwork() -> List<Paint> {
+  var art: List<Paint> = [paint(apron(), :indigo)]
   inks: [Ink; 3] = [:pink, :yellow, :turquoise]
   half = resonator_width / 2.0
   for i, r in resonators() {
@@ -92,32 +91,30 @@ fn front_artwork() -> Html {
       (r.x, r.tip),
       (r.x - half, r.hips),
     ])
-    art.add(filled(body, inks[i % 3]))
-    art.add(filled(diamond(point(r.x, r.hips), 1.3, 1.7), :indigo))
+    art.push(paint(body, inks[i % 3]))
+    art.push(paint(diamond(point(r.x, r.hips), 1.3, 1.7), :indigo))
   }
 
   for x in [0.0, width - leg_width] {
-    art.add(filled(rectangle(x, front, x + leg_width, floor), :pink))
+    art.push(paint(rectangle(x, front, x + leg_width, floor), :pink))
     for row in 0..3 {
       middle = point(x + leg_width / 2.0, rail_bottom + 3.5 + 7.0 * F64(row))
-      art.add(filled(diamond(middle, 2.2, 3.5), :yellow))
+      art.push(paint(diamond(middle, 2.2, 3.5), :yellow))
     }
   }
 
-  art.add(filled(rectangle(0.0, front, width, rail_bottom), :pink))
+  art.push(paint(rectangle(0.0, front, width, rail_bottom), :pink))
   rail = Band { left: 0.0, top: front + 0.5, right: width, bottom: rail_bottom - 0.5, count: 29 }
-  art.add(rail.diamonds([:yellow, :turquoise]))
+  art.append(rail.diamonds([:yellow, :turquoise]))
   art
 }
 
-fn top_artwork(keyboard: Keyboard) -> Html {
-  var art = filled(lip(), :pink)
-  art.add(filled(rectangle(0.0, back, width, front), :pink))
+fn top_artwork(keyboard: Keyboard) -> List<Paint> {
+  var art: List<Paint> = [paint(lip(), :pink)]
+  art.push(paint(rectangle(0.0, back, width, front), :pink))
   for key in keyboard.keys() {
     ink: Ink = if key.is_sharp() { :turquoise } else { :yellow }
-    art.add(
-      "<polygon class='key' points='{svg.coordinates(bar(keyboard, key))}' fill='{ink.hex}'/>\n"
-    )
+    art.push(Paint { shape: bar(keyboard, key), ink, is_key: true })
   }
 
   art

@@ -22,6 +22,11 @@ pub data Fold {
 // A tab or its place. The two have the same label, and list their corners in the same order.
 pub data Patch { label: Text, shape: Polygon, ink: Ink }
 
+// One shape of a piece's pattern.
+pub data Paint { shape: Polygon, ink: Ink, is_key: Bool = false }
+
+pub fn paint(shape: [Point], ink: Ink) -> Paint { Paint { shape, ink } }
+
 pub data Piece {
   name: Text,
   outline: Polygon,
@@ -29,8 +34,8 @@ pub data Piece {
   folds: List<Fold> = [],
   tabs: List<Patch> = [],
   places: List<Patch> = [],
-  artwork: Html,
-  slant: F64 = 0.0,  // The line at this angle to the x axis is level on the sheet.
+  artwork: List<Paint>,  // The later shapes cover the earlier.
+  slant: F64 = 0.0,      // The line at this angle to the x axis is level on the sheet.
 }
 
 // Returns a tab on the fold from `from` to `to`, which sticks out by `out`. Its corners are cut
@@ -41,7 +46,8 @@ pub fn flap(from: Point, to: Point, out: Point) -> Polygon {
 }
 
 pub fn Piece.draw(self) -> Html {
-  var marks = copy @artwork
+  var marks: Html = ""
+  for shape in @artwork { marks.add(shape.draw()) }
   for place in @places { marks.add(place.draw_place()) }
   for tab in @tabs { marks.add(tab.draw_tab()) }
   for fold in @folds {
@@ -55,6 +61,11 @@ pub fn Piece.draw(self) -> Html {
   for hole in @holes { marks.add(cut(hole, "#ffffff")) }
   marks.add(cut(@outline, "none"))
   marks
+}
+
+fn Paint.draw(self) -> Html {
+  if not @is_key { return svg.filled(@shape, @ink) }
+  "<polygon class='key' points='{coordinates(@shape)}' fill='{@ink.hex}'/>\n"
 }
 
 fn cut(outline: [Point], fill: Str) -> Html {

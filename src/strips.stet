@@ -1,11 +1,10 @@
 // The arms as pieces. A strip's x is the model's, and its y runs from the shoulder's crease along
 // the arm. Its outline and its creases come straight from the Arm that was checked.
-import markup
 import ./arm { Arm, Section, mm }
 import ./chord { Chord }
-import ./piece { Direction, Fold, Patch, Piece, flap }
+import ./piece { Direction, Fold, Paint, Patch, Piece, flap, paint }
 import ./plane { Point, Polygon, center, diamond, heading, point }
-import ./svg { Ink, filled }
+import ./svg { Ink }
 import ./weave { Weave, head_offset }
 
 // `number` counts from 1 at the audience's left, and `note` names the key.
@@ -108,20 +107,20 @@ fn Strip.stripe(self, left: F64, right: F64, from: F64, to: F64) -> Polygon {
 
 // Draws a sleeve with a row of diamonds and a cuff, and then a hand around the mallet's stick.
 // Nothing dark touches a crease, so that its dashes can be read.
-fn Strip.artwork(self) -> Html {
+fn Strip.artwork(self) -> List<Paint> {
   [_, elbow, wrist, end] = @crease_ys()
-  var art = filled(@stripe(0.0, 1.0, 0.0, end), @ink)
+  var art: List<Paint> = [paint(@stripe(0.0, 1.0, 0.0, end), @ink)]
   for (from, to) in [(1.0, elbow - 8.0), (elbow + 1.0, wrist - 8.0)] {
     count = ((to - from) / 3.5).floor().to_int() else panic("the length is finite")
     for i in 0..count {
       middle = point(0.5, from + 3.5 * (F64(i) + 0.5))
-      art.add(filled(diamond(middle, 0.3, 1.75).map(p => @on_strip(p.x, p.y)), :cream))
+      art.push(paint(diamond(middle, 0.3, 1.75).map(p => @on_strip(p.x, p.y)), :cream))
     }
   }
 
-  art.add(filled(@stripe(0.0, 1.0, wrist - 1.0, wrist + 1.0), :white))
-  art.add(filled(@stripe(0.32, 0.68, wrist + 2.0, end - 0.6), :wood))
+  art.push(paint(@stripe(0.0, 1.0, wrist - 1.0, wrist + 1.0), :white))
+  art.push(paint(@stripe(0.32, 0.68, wrist + 2.0, end - 0.6), :wood))
   fist = [(0.0, 0.0), (1.0, 0.0), (1.0, 3.4), (0.75, 4.8), (0.25, 4.8), (0.0, 3.4)]
-  art.add(filled(fist.map(((across, y)) => @on_strip(across, wrist + 1.0 + y)), :skin))
+  art.push(paint(fist.map(((across, y)) => @on_strip(across, wrist + 1.0 + y)), :skin))
   art
 }

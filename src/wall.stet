@@ -1,13 +1,11 @@
 // The wall that the players are cut out of. Its x is the model's, and its y is minus the height.
-import markup
 import ./ends { End }
 import ./measures { marimba_width, wall_height, wall_overhang }
 import ./patterns { Band }
-import ./piece { Piece }
+import ./piece { Paint, Piece, paint }
 import ./plane { diamond, point, rectangle }
 import ./players { Player }
 import ./strips { Strip }
-import ./svg { filled }
 
 const left = -F64(wall_overhang)
 const right = F64(marimba_width + wall_overhang)
@@ -24,22 +22,22 @@ pub fn wall(players: [Player], strips: [Strip]) -> Piece {
 }
 
 // The wall is dark, to hold back the torch's light and to set off the arms.
-fn artwork() -> Html {
-  var art = filled(rectangle(left, top, right, 0.0), :indigo)
+fn artwork() -> List<Paint> {
+  var art: List<Paint> = [paint(rectangle(left, top, right, 0.0), :indigo)]
   for column in 0..3 {
     x = F64(marimba_width * (column + 1)) / 4.0
     for row in 0..5 {
       middle = point(x, -12.0 - 15.0 * F64(row))
-      art.add(filled(diamond(middle, 6.0, 7.5), :violet))
-      art.add(filled(diamond(middle, 3.2, 4.0), :indigo))
+      art.push(paint(diamond(middle, 6.0, 7.5), :violet))
+      art.push(paint(diamond(middle, 3.2, 4.0), :indigo))
     }
   }
 
-  art.add(Band { left, top, right, bottom: top + 4.0, count: 38 }.teeth([
+  art.append(Band { left, top, right, bottom: top + 4.0, count: 38 }.teeth([
     :pink,
     :yellow,
     :turquoise,
   ]))
-  art.add(Band { left, top: 0.0, right, bottom: -3.0, count: 38 }.teeth([:violet]))
+  art.append(Band { left, top: 0.0, right, bottom: -3.0, count: 38 }.teeth([:violet]))
   art
 }
