@@ -22,6 +22,11 @@ pub data Fold {
 // A tab or its place. The two have the same label, and list their corners in the same order.
 pub data Patch { label: Text, shape: Polygon, ink: Ink }
 
+// Where one part of a divided piece overlaps the other. The tab is in full view once it's glued, so
+// it keeps the pattern, and only has a label in this ink.
+pub data Overlap { label: Text, shape: Polygon, label_at: Point, layer: Layer }
+pub type Layer = tab(Ink) | place
+
 // One shape of a piece's pattern.
 pub data Paint { shape: Polygon, ink: Ink, is_key: Bool = false }
 
@@ -34,6 +39,7 @@ pub data Piece {
   folds: List<Fold> = [],
   tabs: List<Patch> = [],
   places: List<Patch> = [],
+  overlap: Overlap? = none,
   artwork: List<Paint>,  // The later shapes cover the earlier.
   slant: F64 = 0.0,      // The line at this angle to the x axis is level on the sheet.
 }
@@ -48,6 +54,7 @@ pub fn flap(from: Point, to: Point, out: Point) -> Polygon {
 pub fn Piece.draw(self) -> Html {
   var marks: Html = ""
   for shape in @artwork { marks.add(shape.draw()) }
+  if @overlap is some(overlap) { marks.add(overlap.draw()) }
   for place in @places { marks.add(place.draw_place()) }
   for tab in @tabs { marks.add(tab.draw_tab()) }
   for fold in @folds {
@@ -88,3 +95,14 @@ fn Patch.draw_place(self) -> Html {
 }
 
 fn Patch.draw_label(self) -> Html { svg.label(@label, center(@shape), label_size) }
+
+// The place has no rim, which would show beside the tab.
+fn Overlap.draw(self) -> Html {
+  (class, fill, ink): (Str, Str, Ink) = match @layer {
+    :tab(ink) => ("tab", "none", ink)
+    :place => ("place", Ink.gray.hex, :black)
+  }
+
+  label = svg.label(@label, @label_at, label_size, ink)
+  "<polygon class='{class}' points='{coordinates(@shape)}' fill='{fill}'/>\n{label}"
+}
