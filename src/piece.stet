@@ -75,7 +75,7 @@ fn Paint.draw(self) -> Html {
   "<polygon class='key' points='{coordinates(@shape)}' fill='{@ink.hex}'/>\n"
 }
 
-fn cut(outline: [Point], fill: Str) -> Html {
+pub fn cut(outline: [Point], fill: Str) -> Html {
   "<polygon class='cut' points='{coordinates(outline)}' fill='{fill}' stroke='{Ink.black.hex}' stroke-width='0.2'/>\n"
 }
 
