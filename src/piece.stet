@@ -51,7 +51,7 @@ pub fn flap(from: Point, to: Point, out: Point) -> Polygon {
   [from, from + out + taper, to + out - taper, to]
 }
 
-pub fn Piece.draw(self) -> Html {
+pub fn Piece.draw(self, angle_size: F64 = 2.0) -> Html {
   var marks: Html = ""
   for shape in @artwork { marks.add(shape.draw()) }
   if @overlap is some(overlap) { marks.add(overlap.draw()) }
@@ -61,7 +61,7 @@ pub fn Piece.draw(self) -> Html {
     marks.add(fold.draw())
     at = fold.note_at else continue
     marks.add(
-      svg.label("{fold.direction.sign}{fold.degrees.to_fixed(0)}°", at, 2.0, degrees: @slant)
+      svg.label("{fold.direction.sign}{fold.degrees.to_fixed(0)}°", at, angle_size, degrees: @slant)
     )
   }
 

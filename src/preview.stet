@@ -19,8 +19,8 @@ import ./weave
 
 type Spot = Vec3<F64>
 
-const width = 320
-const height = 272
+const width = 320.0
+const height = 272.0
 const back = F64(marimba_back)
 const front = F64(marimba_front)
 const top = F64(marimba_height)
@@ -47,7 +47,7 @@ pub fn preview(chord: Chord) -> Text {
   near_end = End.left.panel()
   far_end = End.right.panel()
 
-  var scene = Scene { art: filled(rectangle(0.0, 0.0, F64(width), F64(height)), :black) }
+  var scene = Scene { art: filled(rectangle(0.0, 0.0, width, height), :black) }
   for piece in [backdrop, instrument, near_end, far_end] { scene.define(piece) }
   for strip in arms { scene.define(strip.piece()) }
   scene.art.add(light_on_table(backdrop, arms))
@@ -69,9 +69,7 @@ pub fn preview(chord: Chord) -> Text {
   scene.show(instrument.name, top_tab.shape, p => vec3(0.0, p.y, top + p.x))
   scene.show(instrument.name, leg_tab.shape, p => vec3(0.0, front + p.x, on_front(p).z))
 
-  scene.art.add(
-    svg.caption("{guide.title}: {chord.name}", point(12.0, F64(height) - 10.0), 5.0, :cream)
-  )
+  scene.art.add(svg.caption("{guide.title}: {chord.name}", point(12.0, height - 10.0), 5.0, :cream))
   svg.document("{guide.title}: {chord.name}", width, height, scene.art)
 }
 

@@ -11,13 +11,13 @@ import ./svg
 import ./wall { wall }
 import ./weave
 
-const width = 210
-const height = 297
+const width = 210.0
+const height = 297.0
 
 pub fn sheet(chord: Chord) -> Text {
   woven = weave.for_chord(chord)
   arms = strips(woven, chord)
-  var body = svg.filled(rectangle(0.0, 0.0, F64(width), F64(height)), :white)
+  var body = svg.filled(rectangle(0.0, 0.0, width, height), :white)
   body.add(placed(wall(woven.players, arms), point(10.0, 28.0)))
   body.add(placed(marimba(woven.keyboard, arms), point(11.0, 119.0)))
   body.add(placed(End.left.panel(), point(128.0, 180.0)))

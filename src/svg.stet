@@ -60,10 +60,11 @@ pub fn label(text: Str, at: Point, size: F64, ink: Ink = :black, degrees: F64 = 
 }
 
 // The body's units are millimeters.
-pub fn document(title: Str, width: Int, height: Int, body: Html) -> Text {
+pub fn document(title: Str, width: F64, height: F64, body: Html) -> Text {
+  (across, down) = (number(width), number(height))
   page: Html = """
-    <svg xmlns='http://www.w3.org/2000/svg' width='{width}mm' height='{height}mm'
-      viewBox='0 0 {width} {height}' font-family='Helvetica, Arial, sans-serif' stroke-linejoin='round'>
+    <svg xmlns='http://www.w3.org/2000/svg' width='{across}mm' height='{down}mm'
+      viewBox='0 0 {across} {down}' font-family='Helvetica, Arial, sans-serif' stroke-linejoin='round'>
     <title>{title}</title>
     {body}</svg>
 
