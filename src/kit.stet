@@ -3,7 +3,9 @@ import markup
 import ./chord { Chord }
 import ./ends { End }
 import ./gauges { gauges }
+import ./kit_guide { kit_guide }
 import ./marimba { marimba }
+import ./measures { kit_scale }
 import ./page { Paper, left, page, smallest_type, top }
 import ./piece { Piece }
 import ./plane { Point, bounds, heading, point }
@@ -14,10 +16,10 @@ import ./threading { threading_steps }
 import ./wall { wall }
 import ./weave
 
-const scale = 2.0
+const scale = F64(kit_scale)
 
 // Every chord has the same number of pages, so that a new kit wholly replaces an old one.
-pub type Kit { chord: Chord, bodies: [Html; 6], pub readonly steps: List<Text> }
+pub type Kit { chord: Chord, bodies: [Html; 7], pub readonly steps: List<Text> }
 
 pub fn Kit.new(chord: Chord) -> Kit {
   woven = weave.for_chord(chord)
@@ -28,6 +30,7 @@ pub fn Kit.new(chord: Chord) -> Kit {
     split(marimba(woven.keyboard, arms), marimba_seam(woven.keyboard, woven.keys))
 
   bodies = [
+    kit_guide(arms, steps),
     sideways(wall_left, left),
     sideways(wall_right, left),
     sideways(marimba_left, left),

@@ -20,3 +20,6 @@ pub const wall_overhang = 6
 // Any nearer, and their heads stretch much more than their bodies.
 pub const torch_distance = 800
 pub const torch_height = 350
+
+// A kit has every one of these lengths this many times over.
+pub const kit_scale = 2

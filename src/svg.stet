@@ -48,6 +48,10 @@ pub fn moved(art: Html, by: Point) -> Html {
   "<g transform='translate({coordinates([by])})'>\n{art}</g>\n"
 }
 
+pub fn enlarged(art: Html, origin: Point, scale: F64) -> Html {
+  "<g transform='translate({coordinates([origin])}) scale({number(scale)})'>\n{art}</g>\n"
+}
+
 // `at` is on the baseline.
 pub fn caption(text: Str, at: Point, size: F64, ink: Ink = :black, anchor: Str = "start") -> Html {
   "<text x='{number(at.x)}' y='{number(at.y)}' font-size='{number(size)}' text-anchor='{anchor}' fill='{ink.hex}'>{text}</text>\n"

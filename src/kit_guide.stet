@@ -1,0 +1,74 @@
+// The page of a kit that has nothing to cut out, and tells the reader how to build the model.
+import markup
+import ./guide
+import ./measures { kit_scale, torch_distance, torch_height }
+import ./page { left, smallest_type, top }
+import ./plane { point }
+import ./strips { Strip }
+import ./svg { caption }
+
+const torch_behind = kit_scale * torch_distance / 10
+const torch_up = kit_scale * torch_height / 10
+
+// Each instruction is a list of its lines.
+const instructions: List<List<Text>> = [
+  ["Print every page on thin card, at actual size. Check that the bar on each is 50 mm long."],
+  [
+    "Cut along the solid black lines, and cut the four white players out of the wall.",
+    "This page has nothing to cut out.",
+  ],
+  [
+    "Glue the back of each tab to the gray place with the same label. Begin with the seams,",
+    "while the parts are flat. The patterned edges marked W and K are their tabs. Lay each",
+    "so that it just hides the gray, and the pattern runs on.",
+  ],
+  ["Score and fold every dashed line. Glue Q, R, Y and Z, and then P and X."],
+  [
+    "Where an arm has an angle printed by a fold, take the gauge with that angle. Stand its pink",
+    "corner inside the fold, square to the crease, and bend the arm until it lies along both sides.",
+  ],
+  [
+    "Glue the arms in the order of the threading steps. Glue one's shoulder, pass it over and",
+    "under the arms that its step names, and glue its mallet to its note before you begin the next.",
+  ],
+  ["In a dark room, hold a torch {torch_behind} cm behind the wall and {torch_up} cm up."],
+]
+
+const line_height = 5.6
+
+// The diagram's smallest lettering is 2.5 mm on the sheet.
+const diagram_scale = smallest_type / 2.5
+
+pub fn kit_guide(strips: [Strip], steps: [Text]) -> Html {
+  var art = svg.moved(numbered_instructions(), point(left, top + 6.0))
+
+  // The legend grows as much as the pieces do, so that its dashes match theirs.
+  art.add(svg.enlarged(guide.legend(), point(left, 116.0), F64(kit_scale)))
+  art.add(svg.enlarged(guide.diagram(strips), point(left + 19.0, 140.0), diagram_scale))
+  art.add(svg.moved(step_list(steps), point(left, 216.0)))
+  art
+}
+
+fn numbered_instructions() -> Html {
+  var art: Html = "", y = 0.0
+  for i, lines in instructions {
+    art.add(caption("{i + 1}.", point(0.0, y), smallest_type))
+    for line in lines {
+      art.add(caption(line, point(6.0, y), smallest_type))
+      y += line_height
+    }
+
+    y += 1.2
+  }
+
+  art
+}
+
+fn step_list(steps: [Text]) -> Html {
+  var art = caption("Threading steps", point(0.0, 0.0), 5.5)
+  for row, step in steps {
+    art.add(caption(step, point(0.0, 7.0 + line_height * F64(row)), smallest_type))
+  }
+
+  art
+}
