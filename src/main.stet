@@ -2,6 +2,8 @@ import cli
 import io
 import system
 import ./chord { Chord }
+import ./kit { Kit }
+import ./page { Paper }
 import ./preview { preview }
 import ./sheet { sheet }
 
@@ -11,9 +13,20 @@ data Options {
   seed: Int?,         // let this number choose the chord
   preview: Bool,      // draw the finished model by torchlight, instead of the sheet
   out: cli.File?,     // save to this file instead of printing
-} where words.is_empty() or seed is none, "give a chord or a seed, but not both"
+  kit: cli.File?,     // save a kit at twice the size in this folder, and print its threading steps
+  paper: Paper?,      // print the kit on this paper, which is a4 by default
+}
+  where words.is_empty() or seed is none, "give a chord or a seed, but not both",
+    kit is none or (out is none and not preview), "--kit can't go with --out or --preview",
+    paper is none or kit is not none, "--paper needs --kit"
 
-Options is cli.Cli { words as "CHORD", seed as "-s --seed", out as "-o --out" }
+Options is cli.Cli {
+  words as "CHORD",
+  seed as "-s --seed",
+  out as "-o --out",
+  kit as "--kit FOLDER",
+  paper as "--paper"
+}
 
 const fresh_seeds = 1_000_000
 
@@ -25,10 +38,30 @@ fn chosen_chord(options: Options) -> Chord {
   chord.parse(options.words.join(" "))
 }
 
+fn save_pages(pages: [Text], folder: Path) {
+  io.make_folders(folder)
+  for i, svg in pages { io.save("{folder}/page-{i + 1}.svg", svg) }
+}
+
+fn deliver_kit(kit: Kit, paper: Paper, folder: Path) {
+  claim before io.write_stdout(_) { save_pages returned _ }
+
+  save_pages(kit.pages(paper), folder)
+  io.write_stdout(kit.steps.map(step => "{step}\n").join(""))
+}
+
 fn main() -> u8 {
   options = cli.read<Options>("marimba") catch e { return cli.report(e) }
   held = chosen_chord(options) catch e {
     return io.report(2, "marimba: {system.unquoted_line(e.message())}")
+  }
+
+  if options.kit is some(folder) {
+    deliver_kit(Kit(held), options.paper else :a4, folder.path()) catch e {
+      return io.report(1, "marimba: {e}")
+    }
+
+    return 0
   }
 
   picture = if options.preview { preview(held) } else { sheet(held) }

@@ -1,6 +1,6 @@
 // These tests run the real main on a simulated machine.
 import crc { crc32 }
-import server/scenarios { CommandResult, read_file, run_command }
+import server/scenarios { CommandResult, read_file, run_command, write_file }
 import /test/inspector { faults }
 import /test/preview_inspector { mismatches }
 
@@ -92,5 +92,110 @@ test "a mistake is explained, and nothing is written" with scenarios {
     expect nine.exit_code == 2 and nine.stdout.is_empty() and nine.stderr.contains("eight")
     expect read_file("sheet.svg") is none
     expect run_command("C -o missing/sheet.svg").exit_code == 1
+  })
+}
+
+fn steps_printed(lines: [Str]) -> CommandResult {
+  CommandResult { stdout: lines.join("\n") + "\n" }
+}
+
+test "--kit prints the threading steps" with scenarios {
+  with_tool(() => {
+    expect run_command("C --kit kit") == steps_printed([
+      "Arm 1: to C4",
+      "Arm 4: over 1, to E4",
+      "Arm 5: to G2",
+      "Arm 8: over 5, to C3",
+      "Arm 6: over 8, to C2",
+      "Arm 7: over 6, under 5, to G3",
+      "Arm 2: over 4, over 7, to E3",
+      "Arm 3: over 2, under 1, to G5",
+    ])
+  })
+}
+
+test "the steps are the same on either paper" with scenarios {
+  paper = each("", "--paper a4", "--paper letter")
+  with_tool(() => {
+    expect run_command("Ebm7 --kit kit {paper}") == steps_printed([
+      "Arm 1: to B♭4",
+      "Arm 4: over 1, to D♭5",
+      "Arm 2: over 4, to D♭4",
+      "Arm 3: over 2, under 1, to B♭5",
+      "Arm 5: to E♭2",
+      "Arm 6: over 5, to E♭3",
+      "Arm 8: over 5, over 6, to G♭3",
+      "Arm 7: over 8, under 5, to G♭2",
+    ])
+  })
+}
+
+test "the first arm to glue needn't be arm 1" with scenarios {
+  with_tool(() => {
+    expect run_command("Em7b5 --kit kit --paper a4") == steps_printed([
+      "Arm 6: to D4",
+      "Arm 1: over 6, to G3",
+      "Arm 2: over 6, to E3",
+      "Arm 4: over 2, over 1, to D5",
+      "Arm 3: over 4, over 6, to B♭2",
+      "Arm 8: over 3, over 2, to B♭3",
+      "Arm 7: over 8, to G2",
+      "Arm 5: under 6, over 8, over 7, to E2",
+    ])
+  })
+}
+
+test "a seed chooses a kit's chord" with scenarios {
+  with_tool(() => {
+    expect run_command("--seed 7 --kit kit") == steps_printed([
+      "Arm 2: to G5",
+      "Arm 4: over 2, to E♭6",
+      "Arm 3: over 4, to E♭5",
+      "Arm 1: under 2, over 4, over 3, to G4",
+      "Arm 5: to C3",
+      "Arm 8: over 5, to A♭3",
+      "Arm 6: over 8, to A♭2",
+      "Arm 7: over 6, under 5, to C4",
+    ])
+  })
+}
+
+test "a new kit replaces every page of an old one, and leaves other files alone" with scenarios {
+  (option, paper) = each(("", Paper.a4), ("--paper letter", Paper.letter))
+  with_tool(() => {
+    expect run_command("Dm --kit kits/new").exit_code == 0
+    write_file("kits/new/page-9.svg", "mine")
+    expect run_command("D --kit kits/new {option}").exit_code == 0
+    for i, svg in Kit(chord.parse("D")).pages(paper) {
+      expect read_file("kits/new/page-{i + 1}.svg") == svg
+    }
+
+    expect read_file("kits/new/page-8.svg") is none and read_file("kits/new/page-9.svg") == "mine"
+  })
+}
+
+test "a kit that's refused writes nothing" with scenarios {
+  (words, reason) = each(
+    ("C --kit kit --preview", "kit"),
+    ("C --kit kit -o sheet.svg", "kit"),
+    ("C --paper letter", "kit"),
+    ("C --paper a4 -o sheet.svg", "kit"),
+    ("C --kit kit --paper a3", "paper"),
+    ("H7 --kit kit", "H7"),
+  )
+  with_tool(() => {
+    refused = run_command(words)
+    expect refused.exit_code == 2 and refused.stdout.is_empty() and refused.stderr.contains(reason)
+    expect read_file("kit/page-1.svg") is none and read_file("sheet.svg") is none
+  })
+}
+
+test "no steps are printed if a page can't be saved" with scenarios {
+  (obstacle, named) = each(("taken", "taken"), ("taken/page-7.svg/inside", "page-7.svg"))
+  with_tool(() => {
+    write_file(obstacle, "This is in the way.\n")
+    failed = run_command("C --kit taken")
+    expect failed.exit_code == 1 and failed.stdout.is_empty() and failed.stderr.contains(named)
+    expect read_file(obstacle) == "This is in the way.\n"
   })
 }

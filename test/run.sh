@@ -13,6 +13,16 @@ grep -q 'Stayed Late: Am7' saved
 "$PROGRAM" --seed 7 --preview -o preview.svg
 python3 -c 'import sys, xml.dom.minidom as xml; [xml.parse(f) for f in sys.argv[1:]]' *.svg
 
+# A kit is seven well-formed pages, in a folder that's made for them.
+"$PROGRAM" C D Eb E F G A B --kit kits/most --paper letter > steps
+[ "$(echo kits/most/*)" = "$(echo $(seq -f 'kits/most/page-%g.svg' 7))" ]
+[ "$(grep -c '^Arm ' steps)" = 8 ]
+python3 -c 'import sys, xml.dom.minidom as xml; [xml.parse(f) for f in sys.argv[1:]]' kits/most/*
+
+# A refusal doesn't even make the folder.
+"$PROGRAM" H7 --kit refused 2> error && exit 1
+[ ! -e refused ]
+
 code=0
 "$PROGRAM" H7 2> error || code=$?
 [ "$code" = 2 ]
