@@ -1,3 +1,4 @@
+import /test/kit_inspector { Fault, Printout, faults }
 import ./chord as chords
 
 test "every page is the paper's size, and gives the chord and its own number" {
@@ -23,4 +24,37 @@ test "the first page is the guide, with the steps and the doubled torch, and not
   expect not guide.contains("class='cut'")
   expect guide.contains("a torch 160 cm behind the wall and 70 cm up")
   expect kit.steps.size == 8 and kit.steps.all(step => guide.contains(">{step}</text>"))
+}
+
+// A kit as the inspector gets it, to be spoiled in one way or another.
+fn printed(words: Str, paper: Paper = :a4) -> Printout {
+  held = chords.parse(words)
+  kit = Kit(held)
+  Printout { name: held.name, paper: paper.name, pages: kit.pages(paper) }
+}
+
+// Returns the faults once `from` is replaced on the page with this number.
+fn faults_with(kit: Printout, number: Int, from: Str, to: Str) -> List<Fault> {
+  var spoiled = copy kit
+  spoiled.pages[number - 1] = kit.pages[number - 1].replace(from, to)
+  expect spoiled != kit
+  faults(spoiled)
+}
+
+test "the kit keeps every rule, on either paper" {
+  expect faults(printed(each("C", "Em7b5", "Cb Dbb Ebb Fb Gb Abb Bbb Ab"), each(Paper.all))) == []
+}
+
+test "the inspector notices a page that's wrong" {
+  kit = printed("C", :letter)
+  expect faults(Printout { ..kit, paper: "a4" }) == [:wrong_paper]
+  expect faults_with(kit, 3, "page 3 of 7", "page 2 of 7") == [:heading_is_wrong]
+  expect faults_with(kit, 3, ">C<", ">D<") == [:heading_is_wrong]
+  expect faults_with(kit, 3, "150,19 ", "149,19 ") == [:heading_is_wrong]
+  expect faults_with(kit, 1, "translate(10,219)", "translate(10,226)") == [:too_near_the_edge]
+  expect faults_with(kit, 1, "70 cm up.", "70 cm up, ".repeat(6)) == [:too_near_the_edge]
+  expect faults_with(kit, 6, "translate(181,27)", "translate(161,27)") == [:pieces_collide]
+  expect faults_with(kit, 7, "font-size='2.15'", "font-size='1.4'") == [:lettering_is_illegible]
+  expect faults_with(kit, 2, "fill='#fff4d6'>W", "fill='#1c1230'>W") == [:lettering_is_illegible]
+  expect faults_with(kit, 4, "fill='#6b6480'", "fill='#1c1230'") == [:cut_marks_mislead]
 }

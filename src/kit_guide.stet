@@ -12,24 +12,23 @@ const torch_up = kit_scale * torch_height / 10
 
 // Each instruction is a list of its lines.
 const instructions: List<List<Text>> = [
-  ["Print every page on thin card, at actual size. Check that the bar on each is 50 mm long."],
+  ["Print on thin card, at actual size. Check that each page's bar is 50 mm long."],
+  ["Cut along the solid black lines, and cut the four white players out of the wall."],
   [
-    "Cut along the solid black lines, and cut the four white players out of the wall.",
-    "This page has nothing to cut out.",
-  ],
-  [
-    "Glue the back of each tab to the gray place with the same label. Begin with the seams,",
-    "while the parts are flat. The patterned edges marked W and K are their tabs. Lay each",
-    "so that it just hides the gray, and the pattern runs on.",
+    "Glue the back of each tab to the gray place with the same label. Begin with the",
+    "seams, while the parts are flat. Their tabs are the patterned edges marked W",
+    "and K. Lay each so that it just hides the gray, and the pattern runs on.",
   ],
   ["Score and fold every dashed line. Glue Q, R, Y and Z, and then P and X."],
   [
-    "Where an arm has an angle printed by a fold, take the gauge with that angle. Stand its pink",
-    "corner inside the fold, square to the crease, and bend the arm until it lies along both sides.",
+    "Where an arm has an angle printed by a fold, take the yellow gauge with that",
+    "angle. Stand its pink corner inside the fold, square to the crease, and bend",
+    "the arm until it lies along both sides of that corner.",
   ],
   [
-    "Glue the arms in the order of the threading steps. Glue one's shoulder, pass it over and",
-    "under the arms that its step names, and glue its mallet to its note before you begin the next.",
+    "Take the arms in the order of the threading steps. Glue an arm's shoulder, pass",
+    "it over and under the arms that its step names, and glue its mallet to its note.",
+    "Finish each arm before you begin the next.",
   ],
   ["In a dark room, hold a torch {torch_behind} cm behind the wall and {torch_up} cm up."],
 ]
@@ -43,9 +42,9 @@ pub fn kit_guide(strips: [Strip], steps: [Text]) -> Html {
   var art = svg.moved(numbered_instructions(), point(left, top + 6.0))
 
   // The legend grows as much as the pieces do, so that its dashes match theirs.
-  art.add(svg.enlarged(guide.legend(), point(left, 116.0), F64(kit_scale)))
-  art.add(svg.enlarged(guide.diagram(strips), point(left + 19.0, 140.0), diagram_scale))
-  art.add(svg.moved(step_list(steps), point(left, 216.0)))
+  art.add(svg.enlarged(guide.legend(), point(left, 120.0), F64(kit_scale)))
+  art.add(svg.enlarged(guide.diagram(strips), point(left + 19.0, 143.0), diagram_scale))
+  art.add(svg.moved(step_list(steps), point(left, 219.0)))
   art
 }
 

@@ -68,7 +68,7 @@ fn can_be_cut_out(pieces: [Cutout]) -> Bool {
 
 // A person cuts along whatever is solid black, and `paper` along whatever the SVG calls a cut.
 // Those have to be the same lines, and thick enough to print.
-fn cuts_are_clear(sheet: [Group]) -> Bool {
+pub fn cuts_are_clear(sheet: [Group]) -> Bool {
   sheet.any(group => group.says("Cut along the solid black lines"))
     and sheet.all(group => group.marks.all(mark => {
       if mark.shape is :words(_) { return true }

@@ -12,6 +12,8 @@ pub data Placement {
 
 pub fn Placement.apply(self, p: Flat) -> Flat { @origin + @x * p.x + @y * p.y }
 
+pub fn Placement.scale(self) -> F64 { @x.length() }
+
 pub fn Placement.undo(self, p: Flat) -> Flat {
   offset = p - @origin
   vec2(offset.cross(@y), @x.cross(offset)) * (1.0 / @x.cross(@y))
@@ -31,6 +33,11 @@ pub fn placement(element: Str) -> Placement {
     moved.y = vec2(-angle.sin(), angle.cos())
   }
 
+  if between(transform, "scale(", ")") is some(scale) {
+    moved.x = moved.x * number(scale)
+    moved.y = moved.y * number(scale)
+  }
+
   moved
 }
 
@@ -44,7 +51,7 @@ pub fn read_mark(element: Str, placed: Placement = Placement {}) -> Mark? {
   if element.starts_with("<text") {
     shape = :words(try between(element, ">", "<"))
   } else if element.starts_with("<polyline") {
-    shape = :line(measure(element, "stroke-width") / 2.0)
+    shape = :line(placed.scale() * measure(element, "stroke-width") / 2.0)
   } else if not element.starts_with("<polygon") {
     return none
   }
@@ -73,9 +80,11 @@ pub fn Mark.ink(self) -> Str {
   attribute(@element, if @shape is :line(_) { "stroke" } else { "fill" }) else "none"
 }
 
-pub fn is_black(ink: Str) -> Bool {
-  ink != "none"
-    and [1, 3, 5].sum(at => ink[at..at + 2].parse_digits(16) else panic("an ink is #rrggbb")) < 128
+pub fn is_black(ink: Str) -> Bool { ink != "none" and brightness(ink) < 128 }
+
+// This runs from 0 for black to 765 for white.
+pub fn brightness(ink: Str) -> Int {
+  [1, 3, 5].sum(at => ink[at..at + 2].parse_digits(16) else panic("an ink is #rrggbb"))
 }
 
 // A dashed line covers its gaps too, and words cover nothing.
