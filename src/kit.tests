@@ -1,5 +1,6 @@
 import /test/kit_inspector { Fault, Printout, faults }
 import ./chord as chords
+import ./sheet { sheet }
 
 test "every page is the paper's size, and gives the chord and its own number" {
   (paper, size) = each(
@@ -30,7 +31,7 @@ test "the first page is the guide, with the steps and the doubled torch, and not
 fn printed(words: Str, paper: Paper = :a4) -> Printout {
   held = chords.parse(words)
   kit = Kit(held)
-  Printout { name: held.name, paper: paper.name, pages: kit.pages(paper) }
+  Printout { name: held.name, paper: paper.name, pages: kit.pages(paper), sheet: sheet(held) }
 }
 
 // Returns the faults once `from` is replaced on the page with this number.
@@ -57,4 +58,36 @@ test "the inspector notices a page that's wrong" {
   expect faults_with(kit, 7, "font-size='2.15'", "font-size='1.4'") == [:lettering_is_illegible]
   expect faults_with(kit, 2, "fill='#fff4d6'>W", "fill='#1c1230'>W") == [:lettering_is_illegible]
   expect faults_with(kit, 4, "fill='#6b6480'", "fill='#1c1230'") == [:cut_marks_mislead]
+}
+
+test "the inspector notices a kit that isn't the sheet's model" {
+  kit = printed("C")
+  expect faults(Printout { ..kit, sheet: printed("C/E").sheet }).has(:shape_differs)
+  expect faults_with(kit, 6, "scale(2)", "scale(1.999)").has(:shape_differs)
+  expect faults_with(
+    kit,
+    5,
+    "'0.25' stroke-dasharray='1.6 0.5 0.3 0.5'",
+    "'0.25' stroke-dasharray='0.5 0.5'",
+  ) == [:shape_differs]
+  expect faults_with(kit, 3, "fill='#4a358c'", "fill='#35246b'") == [:pattern_differs]
+  expect faults_with(kit, 1, "scale(2)", "scale(1.8)") == [:fold_marks_mislead]
+}
+
+test "the inspector notices a seam that's wrong" {
+  kit = printed("C")
+  overlap = "points='86.5,-88 91.5,-88 91.5,0 86.5,0'"
+  expect faults_with(kit, 2, ">W<", ">K<").has(:tab_is_unmatched)
+  expect faults_with(kit, 2, "{overlap} fill='none'", "{overlap} fill='#35246b'")
+    == [:pattern_differs]
+  expect faults_with(kit, 3, overlap, "points='87.5,-88 92.5,-88 92.5,0 87.5,0'")
+    .has(:shape_differs)
+  expect faults_with(kit, 3, overlap, "points='86.5,-88 91.5,-88 91.5,0 86.5,-1'")
+    .has(:seam_is_unsound)
+
+  // The first overlap is too narrow, and the second reaches a player.
+  for wrong in ["87,-88 90.5,-88 90.5,0 87,0", "86.5,-88 99,-88 99,0 86.5,0"] {
+    pages = kit.pages.map(svg => svg.replace(overlap, "points='{wrong}'"))
+    expect faults(Printout { ..kit, pages }).has(:seam_is_unsound)
+  }
 }

@@ -82,7 +82,7 @@ pub fn cuts_are_clear(sheet: [Group]) -> Bool {
 }
 
 // The folding that `paper` does takes the legend's word about angles, so that has to be there too.
-fn folds_are_clear(sheet: [Group], pieces: [Cutout]) -> Bool {
+pub fn folds_are_clear(sheet: [Group], pieces: [Cutout]) -> Bool {
   is_conventional(read_legend(sheet))
     and sheet.any(group => group.says("Angles are from flat"))
     and pieces.all(piece => piece.creases.all(crease => crease.is_legible))
@@ -115,7 +115,7 @@ fn is_in_one_piece(wall: Cutout) -> Bool {
 }
 
 // Each label is on one tab and one place. They face the same way, and the place is on paper.
-fn labels_match(pieces: [Cutout]) -> Bool {
+pub fn labels_match(pieces: [Cutout]) -> Bool {
   tabs = pieces.flat_map(piece => copy piece.tabs)
   places = pieces.flat_map(piece => copy piece.places)
   for tab in tabs {

@@ -1,9 +1,14 @@
-// Reads a kit, and reports the rules in NOTES.md that it breaks.
-import ./inspector { cuts_are_clear }
+// Reads a kit, and reports the rules in NOTES.md that it breaks. It shows that the kit's model is
+// the sheet's at twice the size, and leaves the rules that those share to the sheet's inspector.
+import ./inspector { cuts_are_clear, folds_are_clear, labels_match }
 import ./kit_pages { Page, read_page }
+import ./kit_parts { Glued, Printed, glue }
+import ./legend { read_legend }
+import ./paper { read_piece }
+import ./picture { Group }
 
 // `name` is the chord's, as it has to be printed, and `paper` is the word after --paper.
-pub data Printout { name: Text, paper: Text, pages: List<Text> }
+pub data Printout { name: Text, paper: Text, pages: List<Text>, sheet: Text }
 
 pub type Fault =
   | wrong_paper
@@ -12,10 +17,19 @@ pub type Fault =
   | pieces_collide
   | lettering_is_illegible
   | cut_marks_mislead
+  | fold_marks_mislead
+  | tab_is_unmatched
+  | seam_is_unsound
+  | shape_differs
+  | pattern_differs
 
 pub fn faults(kit: Printout) -> List<Fault> {
   pages = kit.pages.map(svg => read_page(svg))
   groups = pages.flat_map(page => copy page.groups)
+  parts = read_pieces(groups)
+  cutouts = parts.map(part => copy part.cutout)
+  sheet = picture.groups(kit.sheet)
+  pieces = read_pieces(sheet).filter_map(original => glue(original, parts))
   Fault.all.filter(fault => not match fault {
     :wrong_paper => pages.all(page => page.is_on(kit.paper))
     :heading_is_wrong => have_headings(pages, kit.name)
@@ -23,6 +37,12 @@ pub fn faults(kit: Printout) -> List<Fault> {
     :pieces_collide => pages.all(page => page.is_uncrowded())
     :lettering_is_illegible => pages.all(page => page.is_legible())
     :cut_marks_mislead => cuts_are_clear(groups)
+    :fold_marks_mislead => folds_are_clear(groups, cutouts) and legend_is_to_scale(groups, parts)
+    :tab_is_unmatched => labels_match(cutouts)
+    :seam_is_unsound => pieces.all(piece => piece.has_a_sound_seam())
+    :shape_differs =>
+      are_all_there(pieces, parts) and pieces.all(piece => piece.has_the_same_shape())
+    :pattern_differs => pieces.all(piece => piece.has_the_same_pattern())
   })
 }
 
@@ -33,4 +53,22 @@ fn have_headings(pages: [Page], name: Str) -> Bool {
   }
 
   pages.size == 7
+}
+
+fn read_pieces(groups: [Group]) -> List<Printed> {
+  legend = read_legend(groups)
+  groups.filter_map(group => Printed { cutout: try read_piece(group, legend), group })
+}
+
+// The same dashes would look different at another scale.
+fn legend_is_to_scale(groups: [Group], parts: [Printed]) -> Bool {
+  legend = groups.first_where(group => group.says("mountain fold")) else return false
+  parts.all(part => (part.group.placement.scale() - legend.placement.scale()).abs() < 0.01)
+}
+
+// The sheet has four pieces and then eight arms. No part is left over, and no arm has a seam.
+fn are_all_there(pieces: [Glued], parts: [Printed]) -> Bool {
+  pieces.size == 12
+    and pieces.sum(piece => piece.part_count()) == parts.size
+    and pieces[4..].all(arm => arm.part_count() == 1)
 }

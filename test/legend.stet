@@ -8,10 +8,11 @@ pub data FoldKind { sign: F64, dashes: Text, symbol: Text }
 // Pairs each caption in the legend with the line that ends just to its left.
 pub fn read_legend(groups: [Group]) -> List<FoldKind> {
   legend = groups.first_where(group => group.says("mountain fold")) else return []
+  reach = 3.0 * legend.placement.scale()
   legend.marks.filter_map(caption => {
     [symbol, name, "fold"] = caption.words().words().list() else return none
     sample = try legend.marks.first_where(mark => {
-      mark.dashes() is not none and (mark.points[1] - caption.points[0]).length() < 3.0
+      mark.dashes() is not none and (mark.points[1] - caption.points[0]).length() < reach
     })
 
     FoldKind {

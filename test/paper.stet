@@ -122,7 +122,7 @@ fn motion_onto(piece: Cutout, place: [Solid]) -> Motion {
   Motion { from: frame_of(piece.tabs[0].corners.map(p => piece.folded(p))), to: frame_of(place) }
 }
 
-fn read_piece(group: Group, legend: [FoldKind]) -> Cutout? {
+pub fn read_piece(group: Group, legend: [FoldKind]) -> Cutout? {
   if group.name.is_empty() { return none }
   var piece = Cutout { name: group.name, creases: read_creases(group, legend) }
   for mark in group.marks {
