@@ -31,7 +31,13 @@ test "the first page is the guide, with the steps and the doubled torch, and not
 fn printed(words: Str, paper: Paper = :a4) -> Printout {
   held = chords.parse(words)
   kit = Kit(held)
-  Printout { name: held.name, paper: paper.name, pages: kit.pages(paper), sheet: sheet(held) }
+  Printout {
+    name: held.name,
+    paper: paper.name,
+    pages: kit.pages(paper),
+    steps: kit.steps,
+    sheet: sheet(held),
+  }
 }
 
 // Returns the faults once `from` is replaced on the page with this number.
@@ -90,4 +96,25 @@ test "the inspector notices a seam that's wrong" {
     pages = kit.pages.map(svg => svg.replace(overlap, "points='{wrong}'"))
     expect faults(Printout { ..kit, pages }).has(:seam_is_unsound)
   }
+}
+
+test "the inspector notices a gauge that's wrong" {
+  kit = printed("Em7b5")
+  expect faults_with(kit, 6, ">40°<", ">50°<") == [:gauges_are_wrong]
+  expect faults_with(kit, 6, "(181,27)", "(181,27) scale(0.7)").has(:gauges_are_wrong)
+  expect faults_with(kit, 6, "class='cut' points='0,0 16", "class='cut' points='0,0 15")
+    == [:gauges_are_wrong]
+  expect faults_with(kit, 7, "40°<", "50°<").has(:gauges_are_wrong)
+}
+
+test "the inspector notices steps or a guide that would mislead" {
+  kit = printed("C")
+  var reordered = copy kit.steps
+  reordered.swap(1, 2)
+  for steps in [reordered, kit.steps.map(step => step.replace("under 5", "over 5"))] {
+    expect faults(Printout { ..kit, steps }) == [:steps_are_wrong, :guide_misleads]
+  }
+
+  expect faults_with(kit, 1, "160 cm", "80 cm") == [:guide_misleads]
+  expect faults_with(kit, 1, "#ff9626", "#58b4ff") == [:guide_misleads]
 }

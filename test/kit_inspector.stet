@@ -1,14 +1,19 @@
 // Reads a kit, and reports the rules in NOTES.md that it breaks. It shows that the kit's model is
 // the sheet's at twice the size, and leaves the rules that those share to the sheet's inspector.
+import vectors { vec3 }
+import ./diagram { shows_every_crossing, shows_the_weave }
 import ./inspector { cuts_are_clear, folds_are_clear, labels_match }
+import ./kit_aids { gauges_fit, has_cuts, steps_for }
 import ./kit_pages { Page, read_page }
 import ./kit_parts { Glued, Printed, glue }
 import ./legend { read_legend }
-import ./paper { read_piece }
+import ./light { torch }
+import ./paper { Cutout, read_piece }
 import ./picture { Group }
+import ./shapes { extent }
 
 // `name` is the chord's, as it has to be printed, and `paper` is the word after --paper.
-pub data Printout { name: Text, paper: Text, pages: List<Text>, sheet: Text }
+pub data Printout { name: Text, paper: Text, pages: List<Text>, steps: List<Text>, sheet: Text }
 
 pub type Fault =
   | wrong_paper
@@ -22,6 +27,9 @@ pub type Fault =
   | seam_is_unsound
   | shape_differs
   | pattern_differs
+  | gauges_are_wrong
+  | steps_are_wrong
+  | guide_misleads
 
 pub fn faults(kit: Printout) -> List<Fault> {
   pages = kit.pages.map(svg => read_page(svg))
@@ -30,6 +38,7 @@ pub fn faults(kit: Printout) -> List<Fault> {
   cutouts = parts.map(part => copy part.cutout)
   sheet = picture.groups(kit.sheet)
   pieces = read_pieces(sheet).filter_map(original => glue(original, parts))
+  model = paper.build(sheet)
   Fault.all.filter(fault => not match fault {
     :wrong_paper => pages.all(page => page.is_on(kit.paper))
     :heading_is_wrong => have_headings(pages, kit.name)
@@ -43,6 +52,9 @@ pub fn faults(kit: Printout) -> List<Fault> {
     :shape_differs =>
       are_all_there(pieces, parts) and pieces.all(piece => piece.has_the_same_shape())
     :pattern_differs => pieces.all(piece => piece.has_the_same_pattern())
+    :gauges_are_wrong => gauges_fit(groups)
+    :steps_are_wrong => kit.steps == steps_for(model[4..])
+    :guide_misleads => has_a_true_guide(kit, pages, model)
   })
 }
 
@@ -71,4 +83,24 @@ fn are_all_there(pieces: [Glued], parts: [Printed]) -> Bool {
   pieces.size == 12
     and pieces.sum(piece => piece.part_count()) == parts.size
     and pieces[4..].all(arm => arm.part_count() == 1)
+}
+
+// One page has nothing to cut out, and has all that the builder needs to be told.
+fn has_a_true_guide(kit: Printout, pages: [Page], model: [Cutout]) -> Bool {
+  uncut = pages.map(page => not page.groups.any(has_cuts))
+  at = uncut.find(true) else return false
+  guide = pages[at].groups
+  lines = guide.flat_map(group => group.marks.map(mark => "{mark.words()}"))
+
+  // These are the kit's torch and the sheet's, from the level of the table.
+  foot = vec3(0.0, extent(model[0].outline()).1.y, 0.0)
+  (far, near) = (torch(kit.pages[at], model[0]) - foot, torch(kit.sheet, model[0]) - foot)
+  uncut.count(is_guide => is_guide) == 1
+    and ["Cut along", "mountain fold", "gauge", "pink corner"].all(
+      words => lines.any(line => line.contains(words))
+    )
+    and lines.filter(line => line.starts_with("Arm ")) == kit.steps
+    and (far.y, far.z) == (2.0 * near.y, 2.0 * near.z)
+    and shows_the_weave(guide, model[4..])
+    and shows_every_crossing(guide, model[4..])
 }
