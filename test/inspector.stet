@@ -9,7 +9,7 @@ import ./paper { Cutout, place_of }
 import ./picture { Group, attribute, is_black, measure }
 import ./rays { Model }
 import ./shapes {
-  Flat, Solid, area, box_gap, come_within, crosses_itself, extent, is_inside, middle, sides,
+  Flat, Solid, area, box_gap, come_within, crosses_itself, extent, inset, is_inside, middle, sides,
 }
 
 pub type Fault =
@@ -129,8 +129,7 @@ pub fn labels_match(pieces: [Cutout]) -> Bool {
         return false
       }
 
-      inner = place.corners.map(p => p.mix(middle(place.corners), 0.02))
-      if not inner.all(p => piece.has_paper_at(p)) { return false }
+      if not inset(place.corners, 0.01).all(p => piece.has_paper_at(p)) { return false }
     }
   }
 

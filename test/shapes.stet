@@ -27,6 +27,16 @@ pub fn area(corners: [Flat]) -> F64 {
   twice / 2.0
 }
 
+// Moves each corner a little way into the shape, which needn't be convex.
+pub fn inset(corners: [Flat], by: F64) -> List<Flat> {
+  step = if area(corners) > 0.0 { by } else { -by }
+  inward = sides(corners).map(((a, b)) => (b - a).normalize_or_zero().perpendicular() * step)
+  List.filled_by(
+    corners.size,
+    i => corners[i] + inward[i] + inward[(i - 1).floor_mod(corners.size)],
+  )
+}
+
 pub fn is_inside(p: Flat, corners: [Flat]) -> Bool {
   var inside = false
   for i, a in corners {
