@@ -39,6 +39,8 @@ fn chosen_chord(options: Options) -> Chord {
 }
 
 fn save_pages(pages: [Text], folder: Path) {
+  claim if succeeds { io.save never failed }
+
   io.make_folders(folder)
   for i, svg in pages { io.save("{folder}/page-{i + 1}.svg", svg) }
 }
