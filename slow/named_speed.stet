@@ -1,16 +1,24 @@
 // Checks that no named chord takes as long as a second. Run it on a machine that's otherwise idle.
 import /src/chord
+import /src/kit { Kit }
 import /src/preview { preview }
 import /src/sheet { sheet }
 import /test/chord_book
+
+type Output = sheet | preview | kit
 
 fn main() -> u8 {
   var slowest: (Duration, Text) = (0s, "")
   for entry in chord_book.named() {
     held = chord.parse(entry.text) catch _ { panic("a named chord can be read") }
-    for is_preview in [false, true] {
+    for output in Output.all {
       start = Clock.monotonic()
-      picture = if is_preview { preview(held) } else { sheet(held) }
+      picture = match output {
+        :sheet => sheet(held)
+        :preview => preview(held)
+        :kit => Kit(held).pages(:a4).join("")
+      }
+
       taken = Clock.monotonic() - start
       if taken > slowest.0 { slowest = (taken, "{entry.text}, in {picture.size} bytes") }
     }
