@@ -55,3 +55,9 @@ None.
   corner measures 180° less that angle, and both its sides are at least 12 mm long.
 - The steps take the order with the fewest "under"s. Of orders that tie, they take the one with the
   lowest first arm, then the lowest second, and so on.
+- A mountain fold and a valley fold with the same angle share a gauge.
+- Two arms that cross twice are named twice. Crossings are found to a micron, however slight they are.
+- A seam's tab is the left part's edge, and keeps its pattern, so its label shows on the finished
+  model. The marimba's seam is on the unplayed key that's nearest the middle, so it moves with the
+  chord.
+- A chord whose name is over 34 characters long is given on a kit's pages as its different notes.

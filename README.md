@@ -10,6 +10,7 @@ solid, and those weave over and under one another to rest their mallets on your 
     ./marimba C Eb G Bb D -o sheet.svg       # two to eight notes, bass first, with no octaves
     ./marimba --seed 7 -o sheet.svg          # the seed chooses the chord
     ./marimba Am7 --preview -o model.svg     # the finished model, by torchlight
+    ./marimba Am7 --kit am7                  # a kit at twice the size, in the folder am7
 
 With no chord or seed it picks a chord itself, and without `-o` it prints the SVG. A name is a root,
 alone or with one of these endings. Spell out any other chord's notes.
@@ -21,6 +22,25 @@ Print on thin card. You need a craft knife and glue, and the instructions are on
 model is 19 cm wide, and every piece scales together, so you can fit the sheet to Letter, or to A3
 for easier cutting.
 
+## The kit
+`--kit FOLDER` makes the same model at exactly twice the size, which is much less fiddly. It saves
+`page-1.svg` to `page-7.svg`, making the folder if it's missing, and leaves other files alone. The
+pages are A4, or US Letter with `--paper letter`. Print them at actual size, and check the 50 mm bar.
+
+| Page | What's on it |
+|-|-|
+| 1 | The guide: the instructions, the legend, the diagram and the threading steps |
+| 2, 3 | The wall, in two parts that overlap by 10 mm at the seam W |
+| 4, 5 | The marimba, in two parts that overlap by 10 mm at the seam K |
+| 6 | The two ends, and a gauge for each angle that's printed on the arms |
+| 7 | The eight arms |
+
+It then prints the threading steps, in the order that needs the fewest "under"s. Glue each arm from
+shoulder to mallet before you begin the next. A line lists its crossings with the arms before it:
+
+    Arm 1: to C4
+    Arm 7: over 6, under 5, to G3
+
 ## Limits
 - Each mallet has a key to itself, so a chord needs two to eight different notes.
 - An inversion is another chord: C, C/E and C/G each get a weave of their own.
@@ -30,6 +50,8 @@ for easier cutting.
 - The arms' shadows cross the chests, but leave at least half of each one lit, by area, if the torch
   is where the sheet says. A chest is the 8 mm of a player that's below the higher shoulder.
 - Each of the 396 named chords takes less than a second. Some other chords, such as `A G`, take a few.
+- A kit's pages are saved one at a time. If one can't be saved, the folder may hold pages of two kits.
+  Each page names its chord.
 
 ## How sure it is
 **Proved,** of the planned model, for any chord that gets a sheet:
@@ -44,6 +66,14 @@ for easier cutting.
 The proofs start from the chord's notes and stop at the plan, which is a list of positions. They take
 the program's word for where a shoulder or a key is. That the name means those notes, and that the
 sheet draws that plan, with its holes and keys in those places, are only tested.
+
+**Proved,** of a kit:
+- A column of keys is always found for the marimba's seam. It has no mallet, and is within 48 mm of
+  the middle. That the seam is drawn there, and its overlap touches no mallet's place, is only tested.
+- There's one step for each arm. Each crossing that was found is in the step of the later of its two
+  arms, and in no other. No other order puts an arm under an earlier one at fewer of those crossings.
+  Finding the crossings, breaking ties and wording the steps are only tested.
+- The steps are printed only if no page failed to save. That all seven are saved is only tested.
 
 **Checked on every run,** with a proof that no weave skips the check:
 - From shoulder to mallet, any two arms are at least 1 mm apart sideways or 2 mm apart in height.
@@ -80,11 +110,24 @@ sheet draws that plan, with its holes and keys in those places, are only tested.
 - **The preview.** For four chords, a point every 1.5 mm is compared with the folded sheet, lit from
   where its instructions put the torch. That checks which piece shows, and where the light falls,
   but not the patterns on the pieces.
+- **The kit.** Another inspector reads the pages, glues the seams by their labels, and lays each piece
+  over the sheet's at exactly half its size. So the kit's model keeps the rules that the sheet's does.
+  It finds that:
+  - the outlines, holes, folds, tabs, places and labels are the sheet's, to 0.02 mm, and so are the
+    colors, at a point every 4.6 mm, and every 1.4 mm along a seam
+  - each label is on one tab and one place, and each seam's tab lands on its place
+  - each seam overlaps by 8 mm on every face, and is clear of the holes and the other places
+  - every page has the paper's size, the chord, its number, the bar and 8 mm margins, nothing on it
+    overlaps, and its capitals are 3 mm tall. The width of lettering is estimated, for Helvetica
+  - there's a gauge for each printed angle and no other, with the right corner and 12 mm sides
+  - the steps are those that it gets by folding the sheet's arms and trying every order
+  - the guide has those steps, the true diagram, and the torch at twice the distance and height
 
 `stet test --scripts` inspects the sheets for the 396 chords that a seed can choose, and for 260
 slash chords, clusters, eight-note chords and others that are slow to weave. It runs the search alone
 on 456 crowded chords, and fails if their weaves change. slow/every_chord.stet inspects all 21,780,
-in about fifteen minutes on four cores.
+in about fifteen minutes on four cores. The scripts also inspect 110 kits, and slow/every_kit.stet
+inspects every chord's, in about twenty-five minutes.
 
 Paper is taken to be stiff and to have no thickness, and the torch to be a point: nobody has yet
 built the model by hand.
