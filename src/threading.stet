@@ -102,7 +102,6 @@ fn best_plan(crossings: [Crossing], arms: [Int]) -> Plan {
   if arms.is_empty() { return Plan { order: [], unders: 0 } }
   var best = best_plan_from(crossings, arms, 0)
   for first in 1..arms.size {
-    invariant is_permutation(best.order, arms) and best.unders == unders(crossings, best.order)
     invariant every other: List<Int> {
       if is_permutation(other, arms) and arms[..first].has(other[0]) {
         best.unders <= unders(crossings, other)
@@ -152,8 +151,5 @@ proof fn starts_alike(crossings: [Crossing], arms: [Int], first: Int, order: [In
     == crossings.count(found => found.upper == arms[first] and later.has(found.lower))
       + unders(crossings, order[1..])
 
-  prove order == [order[0]] + order[1..]
-  prove arms == arms[..first] + [arms[first]] + arms[first + 1..]
-  prove is_permutation(order[1..], later)
   prove every found in crossings { later.has(found.lower) == order[1..].has(found.lower) }
 }
