@@ -10,7 +10,7 @@ None.
 3. No arm passes through another, and each goes over one arm and under another.
 4. No two chords make the same weave, and an inversion is another chord. Two weaves differ if their
    folded arms differ in shape, even if they have the same pattern of overs and unders.
-5. The wall is still in one piece when I've cut the players out.
+5. The wall is still in one piece when I've cut out the players and any initials.
 6. The model stands unaided, and a torch behind it throws four figures on the table, with no shadow
    on any head or neck, and at least half of each chest lit, by area. A chest is the part of a hole
    from the level of the higher shoulder down to 8 mm below it. The marimba's shadow may part each
@@ -30,6 +30,14 @@ None.
 14. The threading steps name every crossing exactly once, and following them gives the diagram's
     weave. Two arms cross wherever their middle lines cross, seen from above, anywhere from the
     shoulder's fold to the mallet's.
+15. Initials never change my chord's weave, keys or threading steps. Without `--initials`, every
+    sheet, preview and kit is byte for byte what it was before there were initials.
+16. The sheet, the preview and the kit have the same two letters in the same places. The first is
+    between the heads of the two players on the audience's left, and the second between the other
+    two's. They're upright, level with each other and the right way round for the audience.
+17. Each letter is cut right through the wall, and plainly reads as itself, whatever fonts I have. On
+    the sheet it's 10 mm tall, with strokes at least 1.2 mm wide, and it's at least 2 mm from the
+    players, the tabs' places and the wall's edges. The instructions say to cut the letters out.
 
 ## Other rules
 - The model depends only on the notes and the bass, so C6 and `C A G E` give the same one. A seed
@@ -41,11 +49,18 @@ None.
 - A key is labeled with a flat or a sharp as the chord spells it, but C♭ is labeled B, and so on.
   The label ends in its octave, which goes up at each C, and the bass is always in octave 2.
 - `13` and `maj13` leave out the eleventh, and `m13` has it.
-- The preview shows only the light that goes through the players, and none that spills round the wall.
+- The preview shows only the light that goes through the players and the initials, and none that
+  spills round the wall. The arms may shade the initials' light.
+- `--initials` takes exactly two letters from A to Z, in either case, which may be the same. Anything
+  else is refused with a message that names the option, and nothing is written.
+- The initials are stencil capitals with straight sides. Bridges of card, at least 1 mm wide, hold the
+  middles of A, B, D, O, P, Q and R, which would otherwise fall out. They're in the same places for
+  every chord.
 - The search measures a chest a little low, so it may pass over a weave that's only just half lit.
 - A bad command line or chord exits with 2, and output that can't be written exits with 1.
 - Every kit has the same number of pages, so a new one replaces an old one. Other files in its folder
-  are left alone. If a page can't be saved, no steps are printed.
+  are left alone. If a page can't be saved, no steps are printed, and the folder may be left with
+  pages of two kits.
 - `--paper` is `a4` or `letter`, and needs `--kit`. `--kit` can't go with `-o` or `--preview`. A
   refusal writes nothing.
 - On a kit's pages, nothing is printed within 8 mm of an edge, no pieces overlap, and no lettering is
