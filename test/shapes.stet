@@ -10,9 +10,13 @@ pub fn middle(corners: [Flat]) -> Flat {
   sum * (1.0 / F64(corners.size))
 }
 
-pub fn distance_to_segment(p: Flat, from: Flat, to: Flat) -> F64 {
+pub fn nearest_on_segment(p: Flat, from: Flat, to: Flat) -> Flat {
   along = to - from
-  (p - from.mix(to, ((p - from).dot(along) / along.dot(along)).clamp(0.0, 1.0))).length()
+  from.mix(to, ((p - from).dot(along) / along.dot(along)).clamp(0.0, 1.0))
+}
+
+pub fn distance_to_segment(p: Flat, from: Flat, to: Flat) -> F64 {
+  (p - nearest_on_segment(p, from, to)).length()
 }
 
 // Returns each side of a closed loop.
