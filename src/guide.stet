@@ -7,20 +7,29 @@ import ./piece { Direction, Fold }
 import ./plane { Point, point, rectangle }
 import ./strips { Strip, millimeters }
 import ./svg { caption, filled, label }
+import ./wall { Initials }
 
 pub const title = "The Players Who Stayed Late"
 
-const steps: List<Text> = [
-  "1. Print on thin card. Cut along the solid black lines, and cut the four white players out of the wall. Score and fold every dashed line.",
-  "2. Glue the back of each tab to the gray place with the same label. Begin with Q, R, Y and Z, then P and X, and then shoulders 1 to 8.",
-  "3. Thread the arms as in the diagram, and glue each mallet to its note. In a dark room, hold a torch {torch_distance / 10} cm behind the wall and {torch_height / 10} cm up.",
-]
+// The sheet and the kit share this instruction.
+pub fn cutting(initials: Initials?) -> Text {
+  holes = if initials is none { "four white players" } else { "white players and letters" }
+  "Cut along the solid black lines, and cut the {holes} out of the wall."
+}
+
+fn steps(initials: Initials?) -> List<Text> {
+  [
+    "1. Print on thin card. {cutting(initials)} Score and fold every dashed line.",
+    "2. Glue the back of each tab to the gray place with the same label. Begin with Q, R, Y and Z, then P and X, and then shoulders 1 to 8.",
+    "3. Thread the arms as in the diagram, and glue each mallet to its note. In a dark room, hold a torch {torch_distance / 10} cm behind the wall and {torch_height / 10} cm up.",
+  ]
+}
 
 // This is drawn from the origin, and is 190 mm wide.
-pub fn heading(chord: Chord) -> Html {
+pub fn heading(chord: Chord, initials: Initials?) -> Html {
   var art = caption(title, point(0.0, 0.0), 5.5)
   art.add(caption(chord.name, point(190.0, 0.0), name_size(chord.name), :pink, anchor: "end"))
-  for row, step in steps {
+  for row, step in steps(initials) {
     art.add(caption(step, point(0.0, 4.8 + 3.4 * F64(row)), 2.7))
   }
 

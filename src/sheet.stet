@@ -8,17 +8,17 @@ import ./piece { Piece }
 import ./plane { Point, bounds, heading, point, rectangle }
 import ./strips { strips }
 import ./svg
-import ./wall { wall }
+import ./wall { Initials, wall }
 import ./weave
 
 const width = 210.0
 const height = 297.0
 
-pub fn sheet(chord: Chord) -> Text {
+pub fn sheet(chord: Chord, initials: Initials? = none) -> Text {
   woven = weave.for_chord(chord)
   arms = strips(woven, chord)
   var body = svg.filled(rectangle(0.0, 0.0, width, height), :white)
-  body.add(placed(wall(woven.players, arms), point(10.0, 28.0)))
+  body.add(placed(wall(woven.players, arms, initials), point(10.0, 28.0)))
   body.add(placed(marimba(woven.keyboard, arms), point(11.0, 119.0)))
   body.add(placed(End.left.panel(), point(128.0, 180.0)))
   body.add(placed(End.right.panel(), point(128.0, 231.0)))
@@ -26,7 +26,7 @@ pub fn sheet(chord: Chord) -> Text {
     body.add(placed(strip.piece(), point(9.0, 180.0 + 8.6 * F64(row))))
   }
 
-  body.add(svg.moved(guide.heading(chord), point(10.0, 13.5)))
+  body.add(svg.moved(guide.heading(chord, initials), point(10.0, 13.5)))
   body.add(svg.moved(guide.diagram(arms), point(21.0, 254.5)))
   body.add(svg.moved(guide.legend(), point(128.0, 284.0)))
   svg.document("{guide.title}: {chord.name}", width, height, body)

@@ -229,3 +229,17 @@ test "a mallet's stick isn't drawn as a line to cut along" {
     expect sheet_groups[i].seen_at(stick)?.ink() != svg.Ink.black.hex
   }
 }
+
+test "a sheet with initials keeps every rule" {
+  initials = each("JM", "WW", "BQ")
+  expect faults(sheet(chords.parse("Am7"), initials), ["A", "C", "E", "G"], initials) == []
+}
+
+test "the inspector notices initials that are wrong" {
+  svg = sheet(chords.parse("C"), "JM")
+  notes: List<Text> = ["C", "E", "G"]
+  for asked in ["MJ", "JN", ""] { expect faults(svg, notes, asked) == [:wrong_initials] }
+  expect faults(svg.replace(" and letters", ""), notes, "JM") == [:cut_marks_mislead]
+  expect faults(svg.replace("fill='#ffffff' stroke", "fill='#35246b' stroke"), notes, "JM")
+    == [:initials_are_hard_to_cut]
+}

@@ -3,6 +3,7 @@ import vectors { vec2, vec3 }
 import ./chord_book { semitones }
 import ./crossings { crossings }
 import ./diagram { shows_every_crossing, shows_the_weave }
+import ./initials { are_in_place, can_be_cut, read_initials, tells_what_to_cut }
 import ./legend { is_conventional, read_legend }
 import ./light { throws_four_figures, torch }
 import ./paper { Cutout, place_of }
@@ -29,15 +30,19 @@ pub type Fault =
   | wrong_notes
   | falls_over
   | light_is_blocked
+  | wrong_initials
+  | initials_are_misplaced
+  | initials_are_hard_to_cut
 
-// `notes` are the chord's, as they have to be printed, with the bass first.
-pub fn faults(svg: Str, notes: [Text]) -> List<Fault> {
+// `notes` are the chord's, as they have to be printed, with the bass first. `initials` are in
+// capitals.
+pub fn faults(svg: Str, notes: [Text], initials: Str = "") -> List<Fault> {
   sheet = picture.groups(svg)
   pieces = paper.build(sheet)
   arms = pieces[4..]
   Fault.all.filter(fault => not match fault {
     :pieces_collide_on_sheet => can_be_cut_out(pieces)
-    :cut_marks_mislead => cuts_are_clear(sheet)
+    :cut_marks_mislead => cuts_are_clear(sheet) and tells_what_to_cut(sheet, pieces[0])
     :fold_marks_mislead => folds_are_clear(sheet, pieces)
     :label_is_illegible => sheet[..pieces.size].all(labels_show)
     :wall_falls_apart => is_in_one_piece(pieces[0])
@@ -52,6 +57,9 @@ pub fn faults(svg: Str, notes: [Text]) -> List<Fault> {
     :wrong_notes => plays(pieces[1], notes)
     :falls_over => stands(pieces)
     :light_is_blocked => throws_four_figures(Model(pieces), torch(svg, pieces[0]))
+    :wrong_initials => read_initials(pieces[0]) == initials
+    :initials_are_misplaced => are_in_place(pieces[0])
+    :initials_are_hard_to_cut => can_be_cut(pieces[0], sheet[0])
   })
 }
 
@@ -100,10 +108,11 @@ fn labels_show(piece: Group) -> Bool {
   true
 }
 
-// Simple loops that keep clear of each other and of the edge can't cut anything else loose.
+// Simple loops that keep clear of each other and of the edge can't cut anything else loose. The
+// initials' loops are checked with the rest of their rules.
 fn is_in_one_piece(wall: Cutout) -> Bool {
   (low, high) = extent(wall.outline())
-  holes = wall.holes()
+  holes = wall.players()
   for i, hole in holes {
     if crosses_itself(hole) or holes[..i].any(other => box_gap(hole, other) < 5.0) { return false }
     if not hole.all(p => low.x + 5.0 < p.x < high.x - 5.0 and low.y + 4.0 < p.y < high.y - 4.0) {
@@ -151,7 +160,7 @@ fn tabs_land(pieces: [Cutout]) -> Bool {
 // Each player has two arms, and each of those is hinged along an edge of the hole.
 fn arms_leave_shoulders(wall: Cutout, arms: [Cutout]) -> Bool {
   hinges = arms.map(arm => (arm.position(arm.creases[0].from), arm.position(arm.creases[0].to)))
-  wall.holes().all(hole => {
+  wall.players().all(hole => {
     edges = sides(hole.map(p => wall.position(p)))
     hinges.count(hinge => edges.any(edge => are_same_line(hinge, edge))) == 2
   })

@@ -25,7 +25,7 @@ fn leaves_no_island(holes: [List<Flat>]) -> Bool {
   true
 }
 
-fn overlap(a: [Flat], b: [Flat]) -> Bool {
+pub fn overlap(a: [Flat], b: [Flat]) -> Bool {
   is_inside(a[0], b)
     or is_inside(b[0], a)
     or sides(a).any(one => sides(b).any(another => crossing(one, another) is not none))

@@ -35,12 +35,13 @@ pub fn throws_four_figures(model: Model, torch: Solid) -> Bool {
 // The share of each part that's lit, by area.
 pub data Figure { head: F64, chest: F64 }
 
-// Returns a figure for each hole, or none if it has no shoulder or its light is lost to the frame.
+// Returns a figure for each player, or none if it has no shoulder or its light is lost to the
+// frame.
 pub fn figures(model: Model, torch: Solid) -> List<Figure?> {
   arms = model.pieces[4..]
   hinges = arms.map(arm => arm.position(arm.creases[0].from))
   shadows = arms.flat_map(arm => shadows_of(arm, torch))
-  model.pieces[0].holes().map(hole => {
+  model.pieces[0].players().map(hole => {
     (low, high) = extent(hole)
     top = try hinges.filter(hinge => low.x <= hinge.x <= high.x).map(hinge => hinge.y).min()
     upper_body = points_in(hole, low.y, top) + points_in(hole, top, top + chest_height)

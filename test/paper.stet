@@ -3,7 +3,7 @@
 import vectors { Vec3, vec2, vec3 }
 import ./legend { Crease, FoldKind, read_creases, read_legend }
 import ./picture { Group, Mark, attribute }
-import ./shapes { Flat, Solid, is_inside, middle }
+import ./shapes { Flat, Solid, extent, is_inside, middle }
 
 pub data Patch { label: Text, corners: List<Flat>, ink: Text }
 
@@ -21,6 +21,12 @@ pub data Cutout {
 
 pub fn Cutout.outline(self) -> [Flat] { @cuts[@cuts.size - 1] }
 pub fn Cutout.holes(self) -> [List<Flat>] { @cuts[..@cuts.size - 1] }
+
+// A hole in the wall is a player, or else it's all or part of a letter.
+pub fn Cutout.players(self) -> List<List<Flat>> { @holes().filter(hole => is_tall(hole)) }
+pub fn Cutout.letter_holes(self) -> List<List<Flat>> { @holes().filter(hole => not is_tall(hole)) }
+
+fn is_tall(hole: [Flat]) -> Bool { extent(hole).1.y - extent(hole).0.y > 30.0 }
 
 pub fn Cutout.has_paper_at(self, p: Flat) -> Bool {
   is_inside(p, @outline()) and not @holes().any(hole => is_inside(p, hole))
