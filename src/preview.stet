@@ -14,7 +14,7 @@ import ./piece { Piece }
 import ./plane { Point, heading, point, rectangle }
 import ./strips { Strip, millimeters, strips }
 import ./svg { coordinates, filled }
-import ./wall { wall }
+import ./wall { Initials, wall }
 import ./weave
 
 type Spot = Vec3<F64>
@@ -39,10 +39,10 @@ fn cast(spot: Spot) -> Point {
   on_page(torch.mix(spot, torch.z / (torch.z - spot.z)))
 }
 
-pub fn preview(chord: Chord) -> Text {
+pub fn preview(chord: Chord, initials: Initials? = none) -> Text {
   woven = weave.for_chord(chord)
   arms = strips(woven, chord)
-  backdrop = wall(woven.players, arms)
+  backdrop = wall(woven.players, arms, initials)
   instrument = marimba(woven.keyboard, arms)
   near_end = End.left.panel()
   far_end = End.right.panel()
@@ -76,7 +76,7 @@ pub fn preview(chord: Chord) -> Text {
 // Folds down a point on the front of the marimba's piece.
 fn on_front(p: Point) -> Spot { vec3(p.x, front, top + front - p.y) }
 
-// Draws the figures of light, and then the shadows of the marimba and the arms across them.
+// Draws the light from each hole, and then the shadows of the marimba and the arms across it.
 fn light_on_table(backdrop: Piece, arms: [Strip]) -> Html {
   var art: Html = ""
   for hole in backdrop.holes {

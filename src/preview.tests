@@ -26,3 +26,16 @@ test "a preview that leaves out an arm doesn't match" {
   found = mismatches(kept.join("\n"), sheet(held), 3.0)
   expect not found.is_empty() and found.all(wrong => wrong.expected == :piece(11))
 }
+
+test "the preview has the sheet's initials, lit in the wall and on the table" {
+  (words, initials) = each(("Am7", "JM"), ("C# C", "BW"))
+  held = chords.parse(words)
+  expect mismatches(preview(held, initials), sheet(held, initials), 1.5).first_items(3) == []
+}
+
+test "a preview that leaves out the initials doesn't match, in the wall or on the table" {
+  held = chords.parse("Am7")
+  found = mismatches(preview(held), sheet(held, "JM"), 1.5)
+  expect found.any(wrong => wrong.expected is :hole)
+    and found.any(wrong => wrong.expected is :light)
+}

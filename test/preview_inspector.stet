@@ -8,7 +8,7 @@ import ./picture {
 import ./rays { Model, agrees }
 import ./shapes { Flat, Solid, extent, is_inside, middle }
 
-// `piece` counts the sheet's pieces, and `hole` is the torch, seen through a player.
+// `piece` counts the sheet's pieces, and `hole` is the torch, seen through a player or a letter.
 pub type Sight = piece(Int) | hole | light | dark
 
 pub data Mismatch { at: Flat, shown: Sight, expected: Sight }
