@@ -11,15 +11,10 @@ import ./wall { Initials }
 
 pub const title = "The Players Who Stayed Late"
 
-// The sheet and the kit share this instruction.
-pub fn cutting(initials: Initials?) -> Text {
-  holes = if initials is none { "four white players" } else { "white players and letters" }
-  "Cut along the solid black lines, and cut the {holes} out of the wall."
-}
-
 fn steps(initials: Initials?) -> List<Text> {
+  holes = if initials is none { "four white players" } else { "white players and letters" }
   [
-    "1. Print on thin card. {cutting(initials)} Score and fold every dashed line.",
+    "1. Print on thin card. Cut along the solid black lines, and cut the {holes} out of the wall. Score and fold every dashed line.",
     "2. Glue the back of each tab to the gray place with the same label. Begin with Q, R, Y and Z, then P and X, and then shoulders 1 to 8.",
     "3. Thread the arms as in the diagram, and glue each mallet to its note. In a dark room, hold a torch {torch_distance / 10} cm behind the wall and {torch_height / 10} cm up.",
   ]

@@ -13,7 +13,7 @@ import ./seams { marimba_seam, split, wall_seam }
 import ./strips { Strip, strips }
 import ./svg
 import ./threading { threading_steps }
-import ./wall { wall }
+import ./wall { Initials, wall }
 import ./weave
 
 const scale = F64(kit_scale)
@@ -21,16 +21,16 @@ const scale = F64(kit_scale)
 // Every chord has the same number of pages, so that a new kit wholly replaces an old one.
 pub type Kit { chord: Chord, bodies: [Html; 7], pub readonly steps: List<Text> }
 
-pub fn Kit.new(chord: Chord) -> Kit {
+pub fn Kit.new(chord: Chord, initials: Initials? = none) -> Kit {
   woven = weave.for_chord(chord)
   arms = strips(woven, chord)
   steps = threading_steps(arms)
-  [wall_left, wall_right] = split(wall(woven.players, arms), wall_seam())
+  [wall_left, wall_right] = split(wall(woven.players, arms, initials), wall_seam())
   [marimba_left, marimba_right] =
     split(marimba(woven.keyboard, arms), marimba_seam(woven.keyboard, woven.keys))
 
   bodies = [
-    kit_guide(arms, steps),
+    kit_guide(arms, steps, initials),
     sideways(wall_left, left),
     sideways(wall_right, left),
     sideways(marimba_left, left),

@@ -28,15 +28,15 @@ test "the first page is the guide, with the steps and the doubled torch, and not
 }
 
 // A kit as the inspector gets it, to be spoiled in one way or another.
-fn printed(words: Str, paper: Paper = :a4) -> Printout {
+fn printed(words: Str, paper: Paper = :a4, initials: Initials? = none) -> Printout {
   held = chords.parse(words)
-  kit = Kit(held)
+  kit = Kit(held, initials)
   Printout {
     name: held.name,
     paper: paper.name,
     pages: kit.pages(paper),
     steps: kit.steps,
-    sheet: sheet(held),
+    sheet: sheet(held, initials),
   }
 }
 
@@ -117,4 +117,14 @@ test "the inspector notices steps or a guide that would mislead" {
 
   expect faults_with(kit, 1, "160 cm", "80 cm") == [:guide_misleads]
   expect faults_with(kit, 1, "#ff9626", "#58b4ff") == [:guide_misleads]
+}
+
+test "a kit has the sheet's initials at twice the size, on either paper" {
+  expect faults(printed("Am7", each(Paper.all), each("JM", "BW"))) == []
+}
+
+test "the inspector notices a kit whose initials aren't the sheet's" {
+  kit = printed("C", initials: "JM")
+  expect faults(Printout { ..kit, sheet: sheet(chords.parse("C"), "JN") }).has(:shape_differs)
+  expect faults_with(kit, 1, "white letters", "white players") == [:guide_misleads]
 }

@@ -6,40 +6,50 @@ import ./page { left, smallest_type, top }
 import ./plane { point }
 import ./strips { Strip }
 import ./svg { caption }
+import ./wall { Initials }
 
 const torch_behind = kit_scale * torch_distance / 10
 const torch_up = kit_scale * torch_height / 10
 
 // Each instruction is a list of its lines.
-const instructions: List<List<Text>> = [
-  ["Print on thin card, at actual size. Check that each page's bar is 50 mm long."],
-  ["Cut along the solid black lines, and cut the four white players out of the wall."],
+fn instructions(initials: Initials?) -> List<List<Text>> {
+  var cutting: List<Text> = [
+    "Cut along the solid black lines, and cut the four white players out of the wall.",
+  ]
+  if initials is not none {
+    cutting.push("Cut the two white letters out of the wall too.")
+  }
+
   [
-    "Glue the back of each tab to the gray place with the same label. Begin with the",
-    "seams, while the parts are flat. Their tabs are the patterned edges marked W",
-    "and K. Lay each so that it just hides the gray, and the pattern runs on.",
-  ],
-  ["Score and fold every dashed line. Glue Q, R, Y and Z, and then P and X."],
-  [
-    "Where an arm has an angle printed by a fold, take the yellow gauge with that",
-    "angle. Stand its pink corner inside the fold, square to the crease, and bend",
-    "the arm until it lies along both sides of that corner.",
-  ],
-  [
-    "Take the arms in the order of the threading steps. Glue an arm's shoulder, pass",
-    "it over and under the arms that its step names, and glue its mallet to its note.",
-    "Finish each arm before you begin the next.",
-  ],
-  ["In a dark room, hold a torch {torch_behind} cm behind the wall and {torch_up} cm up."],
-]
+    ["Print on thin card, at actual size. Check that each page's bar is 50 mm long."],
+    cutting,
+    [
+      "Glue the back of each tab to the gray place with the same label. Begin with the",
+      "seams, while the parts are flat. Their tabs are the patterned edges marked W",
+      "and K. Lay each so that it just hides the gray, and the pattern runs on.",
+    ],
+    ["Score and fold every dashed line. Glue Q, R, Y and Z, and then P and X."],
+    [
+      "Where an arm has an angle printed by a fold, take the yellow gauge with that",
+      "angle. Stand its pink corner inside the fold, square to the crease, and bend",
+      "the arm until it lies along both sides of that corner.",
+    ],
+    [
+      "Take the arms in the order of the threading steps. Glue an arm's shoulder, pass",
+      "it over and under the arms that its step names, and glue its mallet to its note.",
+      "Finish each arm before you begin the next.",
+    ],
+    ["In a dark room, hold a torch {torch_behind} cm behind the wall and {torch_up} cm up."],
+  ]
+}
 
 const line_height = 5.6
 
 // The diagram's smallest lettering is 2.5 mm on the sheet.
 const diagram_scale = smallest_type / 2.5
 
-pub fn kit_guide(strips: [Strip], steps: [Text]) -> Html {
-  var art = svg.moved(numbered_instructions(), point(left, top + 6.0))
+pub fn kit_guide(strips: [Strip], steps: [Text], initials: Initials?) -> Html {
+  var art = svg.moved(numbered_instructions(initials), point(left, top + 6.0))
 
   // The legend grows as much as the pieces do, so that its dashes match theirs.
   art.add(svg.enlarged(guide.legend(), point(left, 120.0), F64(kit_scale)))
@@ -48,9 +58,9 @@ pub fn kit_guide(strips: [Strip], steps: [Text]) -> Html {
   art
 }
 
-fn numbered_instructions() -> Html {
+fn numbered_instructions(initials: Initials?) -> Html {
   var art: Html = "", y = 0.0
-  for i, lines in instructions {
+  for i, lines in instructions(initials) {
     art.add(caption("{i + 1}.", point(0.0, y), smallest_type))
     for line in lines {
       art.add(caption(line, point(6.0, y), smallest_type))

@@ -2,6 +2,7 @@
 // the sheet's at twice the size, and leaves the rules that those share to the sheet's inspector.
 import vectors { vec3 }
 import ./diagram { shows_every_crossing, shows_the_weave }
+import ./initials { tells_what_to_cut }
 import ./inspector { cuts_are_clear, folds_are_clear, labels_match }
 import ./kit_aids { gauges_fit, has_cuts, steps_for }
 import ./kit_pages { Page, read_page }
@@ -99,6 +100,7 @@ fn has_a_true_guide(kit: Printout, pages: [Page], model: [Cutout]) -> Bool {
     and ["Cut along", "mountain fold", "gauge", "pink corner"].all(
       words => lines.any(line => line.contains(words))
     )
+    and tells_what_to_cut(guide, model[0])
     and lines.filter(line => line.starts_with("Arm ")) == kit.steps
     and (far.y, far.z) == (2.0 * near.y, 2.0 * near.z)
     and shows_the_weave(guide, model[4..])
