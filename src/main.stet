@@ -6,15 +6,17 @@ import ./kit { Kit }
 import ./page { Paper }
 import ./preview { preview }
 import ./sheet { sheet }
+import ./wall { Initials }
 
 // Makes a cut-and-fold paper marimba whose players hold a chord. With no chord, it chooses one.
 data Options {
   words: List<Text>,  // a name such as Am7 or D/F#, or two to eight notes such as C E G
-  seed: Int?,         // let this number choose the chord
-  preview: Bool,      // draw the finished model by torchlight, instead of the sheet
-  out: cli.File?,     // save to this file instead of printing
-  kit: cli.File?,     // save a kit at twice the size in this folder, and print its threading steps
-  paper: Paper?,      // print the kit on this paper, which is a4 by default
+  seed: Int?,  // let this number choose the chord
+  initials: Initials?,  // cut these two letters through the wall, between the heads
+  preview: Bool,  // draw the finished model by torchlight, instead of the sheet
+  out: cli.File?,  // save to this file instead of printing
+  kit: cli.File?,  // save a kit at twice the size in this folder, and print its threading steps
+  paper: Paper?,  // print the kit on this paper, which is a4 by default
 }
   where words.is_empty() or seed is none, "give a chord or a seed, but not both",
     kit is none or (out is none and not preview), "--kit can't go with --out or --preview",
@@ -23,6 +25,7 @@ data Options {
 Options is cli.Cli {
   words as "CHORD",
   seed as "-s --seed",
+  initials as "--initials LETTERS",
   out as "-o --out",
   kit as "--kit FOLDER",
   paper as "--paper"
@@ -59,14 +62,19 @@ fn main() -> u8 {
   }
 
   if options.kit is some(folder) {
-    deliver_kit(Kit(held), options.paper else :a4, folder.path()) catch e {
+    deliver_kit(Kit(held, options.initials), options.paper else :a4, folder.path()) catch e {
       return io.report(1, "marimba: {e}")
     }
 
     return 0
   }
 
-  picture = if options.preview { preview(held) } else { sheet(held) }
+  picture = if options.preview {
+    preview(held, options.initials)
+  } else {
+    sheet(held, options.initials)
+  }
+
   io.save_or_print(options.out?.path(), add => add(picture)) catch e {
     return io.report(1, "marimba: {e}")
   }

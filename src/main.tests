@@ -199,3 +199,60 @@ test "no steps are printed if a page can't be saved" with scenarios {
     expect read_file(obstacle) == "This is in the way.\n"
   })
 }
+
+test "--initials cuts two letters in the sheet, from either case" with scenarios {
+  with_tool(() => {
+    svg = saved("Am7 --initials JM")
+    expect faults(svg, ["A", "C", "E", "G"], "JM") == []
+    for letters in ["jm", "Jm"] { expect run_command("Am7 --initials {letters}").stdout == svg }
+  })
+}
+
+test "--initials works with a seed and a preview, and may repeat a letter" with scenarios {
+  with_tool(() => {
+    picture = saved("--seed 7 --initials ww --preview")
+    expect mismatches(picture, sheet(chord.from_seed(7), "WW"), 1.5).first_items(3) == []
+  })
+}
+
+test "a kit with initials has the chord's usual steps" with scenarios {
+  with_tool(() => {
+    expect run_command("Am7 --initials JM --kit kit") == steps_printed([
+      "Arm 1: to E5",
+      "Arm 4: over 1, to G6",
+      "Arm 2: under 1, over 4, to E6",
+      "Arm 3: over 4, to A3",
+      "Arm 5: to A2",
+      "Arm 6: over 5, to G3",
+      "Arm 8: over 5, over 6, over 3, to C4",
+      "Arm 7: over 8, under 5, to C3",
+    ])
+    expect run_command("D/F# --initials sT --kit kit --paper letter") == steps_printed([
+      "Arm 8: to D4",
+      "Arm 3: over 8, to F♯3",
+      "Arm 4: over 3, to D6",
+      "Arm 2: over 4, to A5",
+      "Arm 1: over 2, over 4, to F♯4",
+      "Arm 6: over 3, over 1, to D5",
+      "Arm 7: over 8, to A2",
+      "Arm 5: over 6, under 8, over 7, to F♯2",
+    ])
+    for i, svg in Kit(chord.parse("D/F#"), "ST").pages(:letter) {
+      expect read_file("kit/page-{i + 1}.svg") == svg
+    }
+  })
+}
+
+test "anything but two letters from A to Z is refused, and nothing is written" with scenarios {
+  // É is two bytes long, and the last four have the characters on either side of the alphabets.
+  letters = each("", "J", "JMT", "J7", "ÉM", "É", "@M", "J[", "`m", "j\{")
+  with_tool(() => {
+    for output in ["", "--preview", "-o sheet.svg", "--kit kit"] {
+      refused = run_command("C --initials {letters} {output}")
+      expect refused.exit_code == 2 and refused.stdout.is_empty()
+      expect refused.stderr.contains("--initials")
+    }
+
+    expect read_file("kit/page-1.svg") is none and read_file("sheet.svg") is none
+  })
+}

@@ -19,6 +19,18 @@ python3 -c 'import sys, xml.dom.minidom as xml; [xml.parse(f) for f in sys.argv[
 [ "$(grep -c '^Arm ' steps)" = 8 ]
 python3 -c 'import sys, xml.dom.minidom as xml; [xml.parse(f) for f in sys.argv[1:]]' kits/most/*
 
+# Initials leave the steps alone, and the pages well-formed.
+"$PROGRAM" C D Eb E F G A B --kit kits/most --paper letter --initials bq | cmp - steps
+python3 -c 'import sys, xml.dom.minidom as xml; [xml.parse(f) for f in sys.argv[1:]]' kits/most/*
+
+# Initials that are empty, spaced, or not even UTF-8 are refused.
+for initials in '' 'J ' 'J M' "$(printf 'J\311')"; do
+  code=0
+  "$PROGRAM" C --initials "$initials" --kit refused 2> error || code=$?
+  [ "$code" = 2 ]
+  grep -q initials error
+done
+
 # A refusal doesn't even make the folder.
 "$PROGRAM" H7 --kit refused 2> error && exit 1
 [ ! -e refused ]
