@@ -17,7 +17,7 @@ fn instructions(initials: Initials?) -> List<List<Text>> {
     "Cut along the solid black lines, and cut the four white players out of the wall.",
   ]
   if initials is not none {
-    cutting.push("Cut the two white letters out of the wall too.")
+    cutting.push("Cut the two large white letters out of the wall too. They are between the heads.")
   }
 
   [
