@@ -128,3 +128,8 @@ test "the inspector notices a kit whose initials aren't the sheet's" {
   expect faults(Printout { ..kit, sheet: sheet(chords.parse("C"), "JN") }).has(:shape_differs)
   expect faults_with(kit, 1, "white letters", "white players") == [:guide_misleads]
 }
+
+test "initials change only the guide and the wall's two pages" {
+  (plain, lettered) = (printed("Em7b5"), printed("Em7b5", initials: "JM"))
+  expect lettered.steps == plain.steps and lettered.pages[3..] == plain.pages[3..]
+}

@@ -256,3 +256,10 @@ test "anything but two letters from A to Z is refused, and nothing is written" w
     expect read_file("kit/page-1.svg") is none and read_file("sheet.svg") is none
   })
 }
+
+// These checksums are from before there were initials.
+test "a kit without initials stays as it was" {
+  kept: (Str, Paper, u32) = each(("C", Paper.a4, 1091651762), ("Ebm7", Paper.letter, 4087496401))
+  (words, paper, sum) = kept
+  expect crc32(0, Kit(chord.parse(words)).pages(paper).join("")) == sum
+}

@@ -243,3 +243,13 @@ test "the inspector notices initials that are wrong" {
   expect faults(svg.replace("fill='#ffffff' stroke", "fill='#35246b' stroke"), notes, "JM")
     == [:initials_are_hard_to_cut]
 }
+
+test "initials add their holes and reword one instruction, and change nothing else" {
+  held = chords.parse(each("Am7", "C# C"))
+  (plain, lettered) = (sheet(held), sheet(held, "JO"))
+  old_lines =
+    plain.replace("four white players", "white players and letters").lines().map(line => "{line}")
+  added = lettered.lines().filter(line => not old_lines.has(line))
+  expect added.size == 3 and added.all(line => line.starts_with("<polygon class='cut'"))
+  expect lettered.lines().filter(line => not added.has(line)).join("\n") == old_lines.join("\n")
+}
