@@ -22,6 +22,9 @@ const scale = F64(kit_scale)
 pub type Kit { chord: Chord, bodies: [Html; 7], pub readonly steps: List<Text> }
 
 pub fn Kit.new(chord: Chord, initials: Initials? = none) -> Kit {
+  // The steps depend on the chord alone, so initials can't change them.
+  claim result.steps == threading_steps(strips(weave.for_chord(chord), chord))
+
   woven = weave.for_chord(chord)
   arms = strips(woven, chord)
   steps = threading_steps(arms)
