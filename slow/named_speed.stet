@@ -1,4 +1,5 @@
 // Checks that no named chord takes as long as a second. Run it on a machine that's otherwise idle.
+// The initials are BB, since B has the most corners.
 import /src/chord
 import /src/kit { Kit }
 import /src/preview { preview }
@@ -14,9 +15,9 @@ fn main() -> u8 {
     for output in Output.all {
       start = Clock.monotonic()
       picture = match output {
-        :sheet => sheet(held)
-        :preview => preview(held)
-        :kit => Kit(held).pages(:a4).join("")
+        :sheet => sheet(held, "BB")
+        :preview => preview(held, "BB")
+        :kit => Kit(held, "BB").pages(:a4).join("")
       }
 
       taken = Clock.monotonic() - start

@@ -2,8 +2,10 @@
 import cores
 import /src/chord
 import /src/sheet { sheet }
+import /src/wall { Initials }
 import ./chord_book { Entry }
 import ./inspector
+import ./letter_book { initials_for }
 import ./paper
 import ./picture
 
@@ -12,7 +14,8 @@ data Finding { faults: List<inspector.Fault>, weave: Text }
 // Returns an exit code.
 pub fn survey(chords: [Entry]) -> u8 {
   var owners = Map<Text, Text>(), problems = 0
-  for i, finding in cores.map(chords, entry => inspect(entry)) {
+  places = List.filled_by(chords.size, i => i)
+  for i, finding in cores.map(places, i => inspect(chords[i], initials_for(i))) {
     if not finding.faults.is_empty() {
       Console.print("{chords[i].text}: {finding.faults}")
       problems += 1
@@ -30,10 +33,10 @@ pub fn survey(chords: [Entry]) -> u8 {
   if problems == 0 { 0 } else { 1 }
 }
 
-fn inspect(entry: Entry) -> Finding {
+fn inspect(entry: Entry, initials: Initials?) -> Finding {
   held = chord.parse(entry.text) catch _ { panic("the survey's chords can be read") }
-  svg = sheet(held)
-  Finding { faults: inspector.faults(svg, entry.keys), weave: joints(svg) }
+  svg = sheet(held, initials)
+  Finding { faults: inspector.faults(svg, entry.keys, initials else ""), weave: joints(svg) }
 }
 
 // Lists where every arm's creases are in the model, to the nearest millimeter.
