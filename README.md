@@ -11,6 +11,7 @@ solid, and those weave over and under one another to rest their mallets on your 
     ./marimba --seed 7 -o sheet.svg          # the seed chooses the chord
     ./marimba Am7 --preview -o model.svg     # the finished model, by torchlight
     ./marimba Am7 --kit am7                  # a kit at twice the size, in the folder am7
+    ./marimba Am7 --initials JM -o sheet.svg # with two letters that shine from the wall
 
 With no chord or seed it picks a chord itself, and without `-o` it prints the SVG. A name is a root,
 alone or with one of these endings. Spell out any other chord's notes.
@@ -41,6 +42,14 @@ shoulder to mallet before you begin the next. A line lists its crossings with th
     Arm 1: to C4
     Arm 7: over 6, under 5, to G3
 
+## Initials
+`--initials JM` cuts two capitals through the wall, so that they light up with the players. The first
+is between the heads of the two players on the audience's left, and the second between the other
+two's. It takes any two letters from A to Z, in either case, and works with `--preview` and `--kit`.
+
+The letters are 10 mm tall, or 20 mm in a kit, and every cut is straight. They're stencils: leave the
+bridges of card in A, B, D, O, P, Q and R, which hold their middles in place.
+
 ## Limits
 - Each mallet has a key to itself, so a chord needs two to eight different notes.
 - An inversion is another chord: C, C/E and C/G each get a weave of their own.
@@ -49,6 +58,8 @@ shoulder to mallet before you begin the next. A line lists its crossings with th
   player's waist. Every head and neck is wholly lit.
 - The arms' shadows cross the chests, but leave at least half of each one lit, by area, if the torch
   is where the sheet says. A chest is the 8 mm of a player that's below the higher shoulder.
+- The initials are upright on the wall. Their light on the table points toward the audience, as the
+  players' does, so from the front it's upside down. The arms may shade it.
 - Each of the 396 named chords takes less than a second. Some other chords, such as `A G`, take a few.
 - A kit's pages are saved one at a time. If one can't be saved, the folder may hold pages of two kits.
   Each page names its chord.
@@ -73,6 +84,8 @@ sheet draws that plan, with its holes and keys in those places, are only tested.
 - There's one step for each arm. Each crossing that was found is in the step of the later of its two
   arms, and in no other. No other order puts an arm under an earlier one at fewer of those crossings.
   Finding the crossings, breaking ties and wording the steps are only tested.
+- The steps are worked out from the chord alone, so initials can't change them. That initials leave
+  the printed arms and keys alone is only tested.
 - The steps are printed only if no page failed to save. That all seven are saved is only tested.
 
 **Checked on every run,** with a proof that no weave skips the check:
@@ -110,6 +123,15 @@ sheet draws that plan, with its holes and keys in those places, are only tested.
 - **The preview.** For four chords, a point every 1.5 mm is compared with the folded sheet, lit from
   where its instructions put the torch. That checks which piece shows, and where the light falls,
   but not the patterns on the pieces.
+- **The initials.** Every letter is drawn in both places, with every lean of the players beside it.
+  The inspector finds that each one:
+  - is more like its own letter than any other, in an alphabet of dots
+  - is 10 mm tall, with 1.2 mm strokes and 1 mm bridges, and cuts nothing else loose
+  - is between two heads, level with the other, and 2 mm from the players, the places and the edges
+
+  Three previews with initials are compared with their sheets, and a kit's letters are laid over its
+  sheet's like any other hole. For two chords, a sheet with initials differs only by their holes and
+  one instruction. Two kits without initials are held to their checksums.
 - **The kit.** Another inspector reads the pages, glues the seams by their labels, and lays each piece
   over the sheet's at exactly half its size. So the kit's model keeps the rules that the sheet's does.
   It finds that:
@@ -127,7 +149,8 @@ sheet draws that plan, with its holes and keys in those places, are only tested.
 slash chords, clusters, eight-note chords and others that are slow to weave. It runs the search alone
 on 456 crowded chords, and fails if their weaves change. slow/every_chord.stet inspects all 21,780,
 in about fifteen minutes on four cores. The scripts also inspect 110 kits, and slow/every_kit.stet
-inspects every chord's, in about twenty-five minutes.
+inspects every chord's, in about twenty-five minutes. Two in three of these sheets and kits have
+initials.
 
 Paper is taken to be stiff and to have no thickness, and the torch to be a point: nobody has yet
 built the model by hand.
