@@ -15,6 +15,8 @@ data Finding { faults: List<inspector.Fault>, weave: Text }
 pub fn survey(chords: [Entry]) -> u8 {
   var owners = Map<Text, Text>(), problems = 0
   places = List.filled_by(chords.size, i => i)
+
+  // allow(slow-guard): it looks at two letters.
   for i, finding in cores.map(places, i => inspect(chords[i], initials_for(i))) {
     if not finding.faults.is_empty() {
       Console.print("{chords[i].text}: {finding.faults}")
