@@ -65,6 +65,11 @@ bridges of card in A, B, D, O, P, Q and R, which hold their middles in place.
   Each page names its chord.
 
 ## How sure it is
+The program first plans the model, as a list of positions, and then draws it. The proofs start from
+the chord's notes and stop at that plan, and they take the program's word for where a shoulder or a
+key is. So it's only tested that what you type is read as the right notes, and that the sheet, the
+preview and the kit draw the plan, with the right holes, keys, labels and angles.
+
 **Proved,** of the planned model, for any chord that gets a sheet:
 - The eight keys are all different. They play every note of the chord and no other, with its bass
   lowest.
@@ -74,24 +79,21 @@ bridges of card in A, B, D, O, P, Q and R, which hold their middles in place.
 - The paper between two of an arm's creases is as long as the gap between them, to a micron.
 - Laid flat, each arm is a strip with straight edges, and its creases run from edge to edge.
 
-The proofs start from the chord's notes and stop at the plan, which is a list of positions. They take
-the program's word for where a shoulder or a key is. That the name means those notes, and that the
-sheet draws that plan, with its holes and keys in those places, are only tested.
-
 **Proved,** of a kit:
-- A column of keys is always found for the marimba's seam. It has no mallet, and is within 48 mm of
-  the middle. That the seam is drawn there, and its overlap touches no mallet's place, is only tested.
-- There's one step for each arm. Each crossing that was found is in the step of the later of its two
-  arms, and in no other. No other order puts an arm under an earlier one at fewer of those crossings.
-  Finding the crossings, breaking ties and wording the steps are only tested.
-- The steps are worked out from the chord alone, so initials can't change them. That initials leave
-  the printed arms and keys alone is only tested.
-- The steps are printed only if no page failed to save. That all seven are saved is only tested.
+- The marimba's seam always gets a column of keys that has no mallet, within 48 mm of the middle.
+  That its overlap touches no mallet's place is only tested.
+- Each arm has one threading step, and each crossing is in the step of whichever of its two arms is
+  glued later. No other order needs fewer "under"s. That's proved of the arms and crossings that the
+  program lists. It's only tested that those lists are right, that a step has no extra crossings, that
+  it gives the right "over", "under" and key, and that ties go to the lowest arm.
+- Initials can't change the steps that the command prints. That they don't change the guide's copy of
+  the steps, or the arms and keys on the pages, is only tested.
+- The command prints the steps only if no page failed to save. That all seven are saved is only tested.
 
 **Checked on every run,** with a proof that no weave skips the check:
-- From shoulder to mallet, any two arms are at least 1 mm apart sideways or 2 mm apart in height.
-  It's proved that the check misses no point of the paper on the way. It leaves out the tabs at each
-  end.
+- At each distance from the wall, any two arms are at least 1 mm apart sideways or 2 mm apart in
+  height. It's proved that the check misses no point from the shoulder's fold to the mallet's. It
+  leaves out the shoulders' tabs and the mallets' heads.
 - Seen from above, each arm covers the middle of one arm, and has its own middle covered by a
   different one. That they go on past each other, and so really cross, is only tested.
 - By the program's own measure, the arms leave at least half of each chest lit. That the measure is
