@@ -95,6 +95,22 @@ test "a mistake is explained, and nothing is written" with scenarios {
   })
 }
 
+test "a sign with no letter is refused, and its word is quoted as it was typed" with scenarios {
+  (words, quoted) = each(
+    ("C E ♭ G -o sheet.svg", "♭"),
+    ("♭7 --preview", "♭7"),
+    ("C/♭ --kit kit", "C/♭"),
+    ("♭♭,D", "♭♭"),
+    ("C E ♯ G", "♯"),
+  )
+  with_tool(() => {
+    refused = run_command(words)
+    expect refused.exit_code == 2 and refused.stdout.is_empty()
+    expect refused.stderr.starts_with("marimba: can't read \"{quoted}\":")
+    expect read_file("kit/page-1.svg") is none and read_file("sheet.svg") is none
+  })
+}
+
 fn steps_printed(lines: [Str]) -> CommandResult {
   CommandResult { stdout: lines.join("\n") + "\n" }
 }
@@ -156,6 +172,31 @@ test "a seed chooses a kit's chord" with scenarios {
       "Arm 8: over 5, to A♭3",
       "Arm 6: over 8, to A♭2",
       "Arm 7: over 6, under 5, to C4",
+    ])
+  })
+}
+
+test "a lowercase b is the note B, and a ♭ after it makes B flat" with scenarios {
+  with_tool(() => {
+    expect run_command("C E b G --kit kit") == steps_printed([
+      "Arm 3: to G2",
+      "Arm 5: over 3, to E5",
+      "Arm 2: over 5, to E4",
+      "Arm 1: over 2, over 5, to G3",
+      "Arm 4: over 5, over 3, to C3",
+      "Arm 7: over 3, over 4, over 1, to B3",
+      "Arm 6: over 7, to C2",
+      "Arm 8: over 6, under 3, to B2",
+    ])
+    expect run_command("b♭7♭9/a♭ --kit kit") == steps_printed([
+      "Arm 1: to B♭5",
+      "Arm 3: over 1, to F6",
+      "Arm 5: to D3",
+      "Arm 8: over 5, to A♭3",
+      "Arm 6: over 8, to A♭2",
+      "Arm 7: over 6, under 5, to B4",
+      "Arm 2: over 3, over 7, to D4",
+      "Arm 4: over 2, under 1, to B5",
     ])
   })
 }
