@@ -1,4 +1,5 @@
 import /test/chord_book
+import /test/chord_reader { read_words }
 
 fn spelled(text: Str) -> Text { parse(text).notes.map(note => note.key_name()).join(" ") }
 
@@ -80,4 +81,44 @@ test "every name that a seed can choose is read, with all of its notes" {
 
 test "any text is read or refused" (text: Text, root: Bool) {
   _ = parse(if root { "Eb" + text } else { text }) catch _ { return }
+}
+
+// Whether the text is read as the notes that the chord book finds in it, or else is refused for the
+// right reason, with any word that can't be read given as it was typed.
+fn is_read_as_typed(text: Str) -> Bool {
+  words = text.split_in(ascii_set(" ,")).filter(word => not word.is_empty()).map(word => "{word}")
+  meant = read_words(words)
+  held = parse(text) catch e {
+    return match meant {
+      :unreadable(word) => e == :unknown(word)
+      :pitches(all) => e == :too_few_notes and Set.of(all).size < 2
+    }
+  }
+
+  meant is :pitches(all) and held.notes.map(note => note.pitch()) == Set.of(all).keys()
+}
+
+const symbols: List<Text> = ["C", "e", "B", "b", "H", "♭", "♯", "#", "m", "7", "9", "/", " ", ","]
+
+test "any four symbols are read as the notes that were typed, or are refused" {
+  var texts: List<Text> = [""]
+  for _ in 0..4 {
+    texts = texts.flat_map(text => symbols.map(symbol => text + symbol))
+    expect texts.filter(text => not is_read_as_typed(text)).first_items(5) == []
+  }
+}
+
+test "a chord with one slip is read as the notes that were typed, or is refused" {
+  text = each("b♭m7♭5/a♭", "C7♭9", "F♯maj7♯11/C#", "Eb6/9/Bb", "BΔ7/b", "C E♭ G,bb, f♯ A♭♭")
+  expect is_read_as_typed(text)
+
+  // A slip adds a symbol, leaves one out, or changes one.
+  for at in 0..=text.size {
+    before = text.slice(0, at) else continue
+    next_size = text[at..].char_list().first()?.utf8_size() else 0
+    for after in [text[at..], text[at + next_size..]] {
+      slips = symbols.map(symbol => "{before}{symbol}{after}") + ["{before}{after}"]
+      expect slips.filter(slip => not is_read_as_typed(slip)) == []
+    }
+  }
 }
