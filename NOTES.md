@@ -38,12 +38,15 @@ None.
 17. Each letter is cut right through the wall, and plainly reads as itself, whatever fonts I have. On
     the sheet it's 10 mm tall, with strokes at least 1.2 mm wide, and it's at least 2 mm from the
     players, the tabs' places and the wall's edges. The instructions say to cut the letters out.
+18. A chord is read as the notes that I typed, or is refused. A ♭ is never a note's letter, though a
+    lowercase `b` is the note B.
 
 ## Other rules
 - The model depends only on the notes and the bass, so C6 and `C A G E` give the same one. A seed
   only chooses the chord. Giving both a chord and a seed is refused.
 - One word is a chord's name, so `C` is C major. Several words, split by spaces or commas, are notes.
   A note that's repeated, in any spelling, counts once.
+- If a word of a chord can't be read, the message quotes the first such word as I typed it.
 - The keyboard has 29 naturals, and starts wherever puts the chord in its middle. The bass is at the
   audience's right, and each sharp is in line with its natural, as on a Guatemalan marimba.
 - A key is labeled with a flat or a sharp as the chord spells it, but C♭ is labeled B, and so on.

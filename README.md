@@ -19,6 +19,9 @@ alone or with one of these endings. Spell out any other chord's notes.
     m dim aug 5 sus2 sus4 6 m6 6/9 add9 madd9 7 maj7 m7 mMaj7 m7b5 dim7 7sus4
     7b5 7#5 7b9 7#9 7#11 maj7#11 9 maj9 m9 11 m11 13 maj13 m13
 
+A sharp is `#` or `♯`, and a flat is `b` or `♭`. A sign goes straight after its letter, so `C E ♭ G` is
+refused. A `b` by itself is the note B.
+
 Print on thin card. You need a craft knife and glue, and the instructions are on the sheet. The
 model is 19 cm wide, and every piece scales together, so you can fit the sheet to Letter, or to A3
 for easier cutting.
@@ -101,7 +104,9 @@ preview and the kit draw the plan, with the right holes, keys, labels and angles
 
 **Only tested:**
 - **Reading a chord.** Every name, on every root and over every bass, is compared with a chord book
-  that's written by hand, in test/chord_book.stet.
+  that's written by hand, in test/chord_book.stet. So is every text of up to four symbols, from a
+  set of 14, and every slip of one symbol in six chords. Each is read as the book has it, or is refused
+  with the word quoted as it was typed.
 - **That the search finds a weave.** If it found none in 10,000 attempts, the command would panic.
   The search is the same on every run, and none of the 21,780 chords needs 750.
   slow/named_speed.stet checks that no named chord takes as long as a second.

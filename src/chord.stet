@@ -100,8 +100,8 @@ const roots: List<Text> = ["C", "Db", "D", "Eb", "E", "F", "F#", "G", "Ab", "A",
 
 // Reads a chord's name, such as "Am7" or "D/F#", or several notes, such as "C E G" or "c,e,g".
 pub fn parse(text: Str) -> Chord {
-  plain = text.replace("♯", "#").replace("♭", "b").replace(",", " ")
-  words = plain.words().list()
+  spaced = text.replace(",", " ")
+  words = spaced.words().list()
   var notes = List<Note>()
   if words is [name] {
     notes = notes_of_name(name) else fail ChordError.unknown(name)
@@ -164,13 +164,17 @@ fn whole_note(word: Str) -> Note? {
   if rest.is_empty() { note } else { none }
 }
 
-// Reads a letter with its sharps or flats, and returns the text that follows them too.
-fn leading_note(word: Str) -> (Note, Str)? {
+// Reads a letter with its sharps or flats, and returns the text that follows them too, with # and b
+// for its signs.
+fn leading_note(word: Str) -> (Note, Text)? {
   letter = try word.get(0)
   place = try "fcgdaeb".bytes.find(letter.lower_ascii())
-  end = word.skip(1, accidentals)
-  signs = word[1..end]
-  (Note { fifths: place - 1 + 7 * (signs.count("#") - signs.count("b")) }, word[end..])
+
+  // A ♭ means the same as a b only after the letter, since the letter b is the note B.
+  rest = word[1..].replace("♯", "#").replace("♭", "b")
+  end = rest.skip(0, accidentals)
+  signs = rest[..end]
+  (Note { fifths: place - 1 + 7 * (signs.count("#") - signs.count("b")) }, rest[end..])
 }
 
 const accidentals = ascii_set("#b")

@@ -6,7 +6,10 @@ import ./chord_book { entries_on, semitones }
 pub type Reading = pitches(List<Int>) | unreadable(Text)
 
 pub fn read_words(words: [Text]) -> Reading {
-  if words is [name] { return :pitches(read_name(name) else return :unreadable(name)) }
+  if words is [name] {
+    return :pitches(read_name(name) else return :unreadable(name))
+  }
+
   var pitches = List<Int>()
   for word in words { pitches.push(read_note(word) else return :unreadable(word)) }
   :pitches(pitches)
