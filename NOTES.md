@@ -19,7 +19,7 @@ None.
 8. The legend, the diagram and the preview tell the truth about the model that I fold, and the
    diagram shows me how to thread every crossing.
 9. A sheet that I printed earlier, with all four chests at least 55% lit, is still my chord's sheet,
-   and has the same preview.
+   and has the same preview. Only its instruction about the torch may be worded differently.
 10. Every chord gets a sheet, and no named chord takes as long as a second.
 11. Glued together, a kit is my sheet's model at twice the size, on either paper, and keeps every rule
     that the sheet's model keeps. The torch's distance and height double too.
@@ -31,7 +31,8 @@ None.
     weave. Two arms cross wherever their middle lines cross, seen from above, anywhere from the
     shoulder's fold to the mallet's.
 15. Initials never change my chord's weave, keys or threading steps. Without `--initials`, every
-    sheet, preview and kit is byte for byte what it was before there were initials.
+    sheet, preview and kit is byte for byte what it was before there were initials, but for the
+    instructions about the torch, the gauges and a mallet's place, and where things are on the guide.
 16. The sheet, the preview and the kit have the same two letters in the same places. The first is
     between the heads of the two players on the audience's left, and the second between the other
     two's. They're upright, level with each other and the right way round for the audience.

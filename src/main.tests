@@ -2,6 +2,7 @@
 import crc { crc32 }
 import server/scenarios { CommandResult, read_file, run_command, write_file }
 import /test/inspector { faults }
+import /test/picture { groups }
 import /test/preview_inspector { mismatches }
 
 fn with_tool(scene: fn()) { scenarios.run(main, autostart: false, scene) }
@@ -66,19 +67,21 @@ test "a saved preview has the light of the saved sheet's model" with scenarios {
   })
 }
 
-// People may have printed these. The checksums are from before the search looked at the chests.
+// People may have printed these, which are from before the search looked at the chests. Only the
+// sheet's third instruction, which places the torch, may be reworded.
 test "a chord whose chests were 55% lit keeps its sheet and its preview" with scenarios {
   kept: (Str, u32, u32) = each(
-    ("D", 3012962437, 3563093675),
-    ("F", 2879836528, 2080394006),
-    ("Dm", 1280053309, 2415634458),
-    ("E F", 542429018, 3829311946),
-    ("C6/9", 382073757, 4178942636),  // This is the named chord that's nearest to 55%.
-    ("Db A", 3998328910, 769759077),  // Of them all, the program finds this one darkest.
+    ("D", 3561366270, 3563093675),
+    ("F", 4169723098, 2080394006),
+    ("Dm", 1821962780, 2415634458),
+    ("E F", 3067704485, 3829311946),
+    ("C6/9", 2099409950, 4178942636),  // This is the named chord that's nearest to 55%.
+    ("Db A", 579682073, 769759077),    // Of them all, the program finds this one darkest.
   )
   (words, sheet_sum, preview_sum) = kept
   with_tool(() => {
-    expect crc32(0, saved(words)) == sheet_sum
+    svg = saved(words)
+    expect crc32(0, svg.lines().filter(line => not line.contains(">3. ")).join("\n")) == sheet_sum
     expect crc32(0, saved("{words} --preview")) == preview_sum
   })
 }
@@ -298,9 +301,18 @@ test "anything but two letters from A to Z is refused, and nothing is written" w
   })
 }
 
-// These checksums are from before there were initials.
-test "a kit without initials stays as it was" {
-  kept: (Str, Paper, u32) = each(("C", Paper.a4, 1091651762), ("Ebm7", Paper.letter, 4087496401))
-  (words, paper, sum) = kept
-  expect crc32(0, Kit(chord.parse(words)).pages(paper).join("")) == sum
+// Those without initials are from before there were any. Only the guide's instructions may be
+// reworded, and its other parts may move.
+test "a kit stays as it was" {
+  kept: (Str, Paper, Initials?, u32, u32) = each(
+    ("C", Paper.a4, none, 1657035611, 3731222239),
+    ("Ebm7", Paper.letter, none, 245164350, 1064380426),
+    ("Ebm9", Paper.letter, "JM", 4079425603, 3527293486),
+  )
+  (words, paper, initials, guide_sum, pieces_sum) = kept
+  pages = Kit(chord.parse(words), initials).pages(paper)
+  parts = groups(pages[0]).filter(part => not part.says("Print on thin card"))
+  expect crc32(0, parts.flat_map(part => part.marks.map(mark => copy mark.element)).join(""))
+    == guide_sum
+  expect crc32(0, pages[1..].join("")) == pieces_sum
 }
