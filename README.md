@@ -127,6 +127,9 @@ preview and the kit draw the plan, with the right holes, keys, labels and angles
   - the torch's light through each head and chest clears the marimba and reaches the table, and the
     arms' shadows leave all of each head and at least half of each chest, by exact area
   - no two chords have the same folded arms
+
+  The instructions, with and without initials, fit between 8 mm margins and above the wall. Their
+  width is estimated.
 - **The preview.** For four chords, a point every 1.5 mm is compared with the folded sheet, lit from
   where its instructions put the torch. That checks which piece shows, and where the light falls,
   but not the patterns on the pieces.
