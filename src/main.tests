@@ -316,3 +316,14 @@ test "a kit stays as it was" {
     == guide_sum
   expect crc32(0, pages[1..].join("")) == pieces_sum
 }
+
+// Returns all the words of a picture, as they're read from one line to the next.
+fn words_in(svg: Str) -> Text { groups(svg).map(part => part.prose()).join(" ") }
+
+fn guide_for(words: Str) -> Text { words_in(Kit(chord.parse(words)).pages(:a4)[0]) }
+
+test "the sheet and the guide ask for a small light, behind the middle of the wall" {
+  expect words_in(sheet(chord.parse("Am7"), "JM"))
+    .contains("hold a small light 35 cm up, 80 cm behind the wall's middle.")
+  expect guide_for("Am7").contains("hold a small light 70 cm up, 160 cm behind the wall's middle.")
+}

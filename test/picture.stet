@@ -109,6 +109,12 @@ pub fn Group.seen_at(self, p: Flat) -> read Mark? { @marks.last_where(mark => ma
 
 pub fn Group.says(self, phrase: Str) -> Bool { @marks.any(mark => mark.words().contains(phrase)) }
 
+// Returns all of its words, with a space where a line ends.
+pub fn Group.prose(self) -> Text {
+  lines = @marks.filter(mark => mark.shape is :words(_))
+  lines.map(mark => mark.words().replace("&#39;", "'")).join(" ")
+}
+
 // Returns a sheet's groups. Only those that are pieces have names.
 pub fn groups(svg: Str) -> List<Group> {
   var found = List<Group>(), is_open = false
