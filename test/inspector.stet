@@ -5,7 +5,7 @@ import ./crossings { crossings }
 import ./diagram { shows_every_crossing, shows_the_weave }
 import ./initials { are_in_place, can_be_cut, read_initials, tells_what_to_cut }
 import ./legend { is_conventional, read_legend }
-import ./light { throws_four_figures, torch }
+import ./light { describes_the_torch, throws_four_figures, torch }
 import ./paper { Cutout, place_of }
 import ./picture { Group, attribute, is_black, measure }
 import ./rays { Model }
@@ -29,6 +29,7 @@ pub type Fault =
   | diagram_hides_a_crossing
   | wrong_notes
   | falls_over
+  | torch_is_vague
   | light_is_blocked
   | wrong_initials
   | initials_are_misplaced
@@ -56,6 +57,7 @@ pub fn faults(svg: Str, notes: [Text], initials: Str = "") -> List<Fault> {
     :diagram_hides_a_crossing => shows_every_crossing(sheet, arms)
     :wrong_notes => plays(pieces[1], notes)
     :falls_over => stands(pieces)
+    :torch_is_vague => describes_the_torch(sheet)
     :light_is_blocked => throws_four_figures(Model(pieces), torch(svg, pieces[0]))
     :wrong_initials => read_initials(pieces[0]) == initials
     :initials_are_misplaced => are_in_place(pieces[0])

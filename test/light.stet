@@ -1,17 +1,28 @@
 // Shines the torch through the folded model, from where the sheet's instructions put it.
 import vectors { vec2, vec3 }
 import ./paper { Cutout }
-import ./picture { between, number }
+import ./picture { Group, number }
 import ./rays { Model }
 import ./shade { lit_share, shadows_of }
 import ./shapes { Flat, Solid, extent, is_inside }
 
-// The torch is in line with the middle of the wall.
+// The torch is taken to be a point, in line with the middle of the wall. What's found with it only
+// holds for a builder who has been told the same.
+pub fn describes_the_torch(groups: [Group]) -> Bool {
+  groups.any(group => {
+    ["hold a small light", "behind the wall's middle"].all(words => group.prose().contains(words))
+  })
+}
+
 pub fn torch(svg: Str, wall: Cutout) -> Solid {
-  behind = between(svg, "a torch ", " cm behind the wall") else panic("the torch has no distance")
-  up = between(svg, "the wall and ", " cm up") else panic("the torch has no height")
+  behind = word_before(svg, " cm behind the wall") else panic("the torch has no distance")
+  up = word_before(svg, " cm up") else panic("the torch has no height")
   (low, high) = extent(wall.outline())
   vec3((low.x + high.x) / 2.0, high.y - 10.0 * number(up), 10.0 * number(behind))
+}
+
+fn word_before(text: Str, phrase: Str) -> Str? {
+  text[..try text.find_bytes(phrase)].cut_last(' ').1
 }
 
 pub fn table_y(model: Model) -> F64 { extent(model.pieces[0].outline()).1.y }
