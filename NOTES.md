@@ -60,6 +60,8 @@ None.
 - The initials are stencil capitals with straight sides. Bridges of card, at least 1 mm wide, hold the
   middles of A, B, D, O, P, Q and R, which would otherwise fall out. They're in the same places for
   every chord.
+- The sheet and the guide ask for a small light, behind the middle of the wall. Its height is from
+  the table.
 - The search measures a chest a little low, so it may pass over a weave that's only just half lit.
 - A bad command line or chord exits with 2, and output that can't be written exits with 1.
 - Every kit has the same number of pages, so a new one replaces an old one. Other files in its folder

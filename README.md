@@ -26,6 +26,10 @@ Print on thin card. You need a craft knife and glue, and the instructions are on
 model is 19 cm wide, and every piece scales together, so you can fit the sheet to Letter, or to A3
 for easier cutting.
 
+To light it, hold a small torch 35 cm above the table and 80 cm behind the middle of the wall, or twice
+as high and as far for a kit. A phone's light will do, and a wide one blurs the picture. A little too
+low is better than too high.
+
 ## The kit
 `--kit FOLDER` makes the same model at exactly twice the size, which is much less fiddly. It saves
 `page-1.svg` to `page-7.svg`, making the folder if it's missing, and leaves other files alone. The
@@ -124,6 +128,7 @@ preview and the kit draw the plan, with the right holes, keys, labels and angles
   - the "From above" diagram shows the highest arm all along each one, and numbers them rightly
   - the diagram shows which arm is on top at every crossing, with none hidden under a third arm
   - the wall is in one piece, and the model has to tilt by 20° to fall
+  - the instructions ask for a small light, behind the wall's middle
   - the torch's light through each head and chest clears the marimba and reaches the table, and the
     arms' shadows leave all of each head and at least half of each chest, by exact area
   - no two chords have the same folded arms
@@ -154,7 +159,7 @@ preview and the kit draw the plan, with the right holes, keys, labels and angles
     overlaps, and its capitals are 3 mm tall. The width of lettering is estimated, for Helvetica
   - there's a gauge for each printed angle and no other, with the right corner and 12 mm sides
   - the steps are those that it gets by folding the sheet's arms and trying every order
-  - the guide has those steps, the true diagram, and the torch at twice the distance and height
+  - the guide has those steps, the true diagram, and the same torch at twice the distance and height
 
 `stet test --scripts` inspects the sheets for the 396 chords that a seed can choose, and for 260
 slash chords, clusters, eight-note chords and others that are slow to weave. It runs the search alone

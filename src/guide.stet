@@ -16,7 +16,7 @@ fn steps(initials: Initials?) -> List<Text> {
   [
     "1. Print on thin card. Cut along the solid black lines, and cut the {holes} out of the wall. Score and fold every dashed line.",
     "2. Glue the back of each tab to the gray place with the same label. Begin with Q, R, Y and Z, then P and X, and then shoulders 1 to 8.",
-    "3. Thread the arms as in the diagram, and glue each mallet to its note. In a dark room, hold a torch {torch_distance / 10} cm behind the wall and {torch_height / 10} cm up.",
+    "3. Thread the arms as in the diagram. Glue each mallet to its note. In the dark, hold a small light {torch_height / 10} cm up, {torch_distance / 10} cm behind the wall's middle.",
   ]
 }
 

@@ -23,7 +23,7 @@ test "the first page is the guide, with the steps and the doubled torch, and not
   kit = Kit(chords.parse("C"))
   guide = kit.pages(:a4)[0]
   expect not guide.contains("class='cut'")
-  expect guide.contains("a torch 160 cm behind the wall and 70 cm up")
+  expect guide.contains("light 70 cm up, 160 cm behind the wall")
   expect kit.steps.size == 8 and kit.steps.all(step => guide.contains(">{step}</text>"))
 }
 
@@ -59,7 +59,7 @@ test "the inspector notices a page that's wrong" {
   expect faults_with(kit, 3, ">C<", ">D<") == [:heading_is_wrong]
   expect faults_with(kit, 3, "150,19 ", "149,19 ") == [:heading_is_wrong]
   expect faults_with(kit, 1, "translate(10,219)", "translate(10,226)") == [:too_near_the_edge]
-  expect faults_with(kit, 1, "70 cm up.", "70 cm up, ".repeat(6)) == [:too_near_the_edge]
+  expect faults_with(kit, 1, "70 cm up, ", "70 cm up, ".repeat(6)) == [:too_near_the_edge]
   expect faults_with(kit, 6, "translate(181,27)", "translate(161,27)") == [:pieces_collide]
   expect faults_with(kit, 7, "font-size='2.15'", "font-size='1.4'") == [:lettering_is_illegible]
   expect faults_with(kit, 2, "fill='#fff4d6'>W", "fill='#1c1230'>W") == [:lettering_is_illegible]
@@ -116,6 +116,7 @@ test "the inspector notices steps or a guide that would mislead" {
   }
 
   expect faults_with(kit, 1, "160 cm", "80 cm") == [:guide_misleads]
+  expect faults_with(kit, 1, "small light", "light") == [:guide_misleads]
   expect faults_with(kit, 1, "#ff9626", "#58b4ff") == [:guide_misleads]
 }
 

@@ -39,7 +39,9 @@ fn instructions(initials: Initials?) -> List<List<Text>> {
       "it over and under the arms that its step names, and glue its mallet to its note.",
       "Finish each arm before you begin the next.",
     ],
-    ["In a dark room, hold a torch {torch_behind} cm behind the wall and {torch_up} cm up."],
+    [
+      "In a dark room, hold a small light {torch_up} cm up, {torch_behind} cm behind the wall's middle.",
+    ],
   ]
 }
 

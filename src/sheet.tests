@@ -159,6 +159,11 @@ test "the inspector notices a torch that's too low or too near" {
   expect faults_of(svg.replace("80 cm behind", "40 cm behind"), "C E G") == [:light_is_blocked]
 }
 
+test "the inspector notices instructions that leave the torch's size or side to a guess" {
+  svg = sheet(chords.parse("C"))
+  expect faults_of(svg.replace(each("small ", "&#39;s middle"), ""), "C E G") == [:torch_is_vague]
+}
+
 test "the torch's light gets through the middle of every face" {
   svg = sheet(chords.parse(each("Bb Db Eb E G Ab", "Dbm7")))
   model = Model(paper.build(picture.groups(svg)))
