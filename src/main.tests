@@ -327,3 +327,9 @@ test "the sheet and the guide ask for a small light, behind the middle of the wa
     .contains("hold a small light 35 cm up, 80 cm behind the wall's middle.")
   expect guide_for("Am7").contains("hold a small light 70 cm up, 160 cm behind the wall's middle.")
 }
+
+// Arm 1's wrist slants so much that a gauge which is square to it has only 3 mm on the card.
+test "the guide says to look along a crease, and not to lay the arm on the gauge" {
+  told = guide_for("Cmaj7")
+  expect told.contains("Look along the crease") and not told.contains("lies along")
+}
