@@ -14,6 +14,14 @@ pub fn gauges_fit(groups: [Group]) -> Bool {
   gauges.map(gauge => angle_of(gauge) else -1.0).sorted() == distinct(printed)
 }
 
+// A gauge's corner is the angle between two panels only as it's seen along their crease. That works
+// however the crease slants, and however little of the gauge is on the card.
+pub fn explains_the_gauges(guide: [Group]) -> Bool {
+  ["square to the crease", "pink corner", "Look along the crease", "lines up with both sides"].all(
+    words => guide.any(group => group.prose().contains(words))
+  )
+}
+
 fn distinct(angles: [F64]) -> List<F64> {
   var sorted = angles.sorted()
   sorted.dedup()

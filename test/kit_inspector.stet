@@ -4,7 +4,7 @@ import vectors { vec3 }
 import ./diagram { shows_every_crossing, shows_the_weave }
 import ./initials { tells_what_to_cut }
 import ./inspector { cuts_are_clear, folds_are_clear, labels_match }
-import ./kit_aids { gauges_fit, has_cuts, steps_for }
+import ./kit_aids { explains_the_gauges, gauges_fit, has_cuts, steps_for }
 import ./kit_pages { Page, read_page }
 import ./kit_parts { Glued, Printed, glue }
 import ./legend { read_legend }
@@ -97,9 +97,10 @@ fn has_a_true_guide(kit: Printout, pages: [Page], model: [Cutout]) -> Bool {
   foot = vec3(0.0, extent(model[0].outline()).1.y, 0.0)
   (far, near) = (torch(kit.pages[at], model[0]) - foot, torch(kit.sheet, model[0]) - foot)
   uncut.count(is_guide => is_guide) == 1
-    and ["Cut along", "mountain fold", "gauge", "pink corner"].all(
+    and ["Cut along", "mountain fold", "gauge"].all(
       words => lines.any(line => line.contains(words))
     )
+    and explains_the_gauges(guide)
     and tells_what_to_cut(guide, model[0])
     and lines.filter(line => line.starts_with("Arm ")) == kit.steps
     and describes_the_torch(guide)
