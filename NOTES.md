@@ -77,6 +77,8 @@ None.
 - The steps take the order with the fewest "under"s. Of orders that tie, they take the one with the
   lowest first arm, then the lowest second, and so on.
 - A mountain fold and a valley fold with the same angle share a gauge.
+- A gauge may run off a slanted arm. So the guide says to hold it square to the crease, look along the
+  crease, and bend the arm until it lines up with both sides of the corner.
 - Two arms that cross twice are named twice. Crossings are found to a micron, however slight they are.
 - A seam's tab is the left part's edge, and keeps its pattern, so its label shows on the finished
   model. The marimba's seam is on the unplayed key that's nearest the middle, so it moves with the

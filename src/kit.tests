@@ -117,6 +117,7 @@ test "the inspector notices steps or a guide that would mislead" {
 
   expect faults_with(kit, 1, "160 cm", "80 cm") == [:guide_misleads]
   expect faults_with(kit, 1, "small light", "light") == [:guide_misleads]
+  expect faults_with(kit, 1, "lines up with", "lies along") == [:guide_misleads]
   expect faults_with(kit, 1, "#ff9626", "#58b4ff") == [:guide_misleads]
 }
 

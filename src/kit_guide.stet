@@ -31,8 +31,8 @@ fn instructions(initials: Initials?) -> List<List<Text>> {
     ["Score and fold every dashed line. Glue Q, R, Y and Z, and then P and X."],
     [
       "Where an arm has an angle printed by a fold, take the yellow gauge with that",
-      "angle. Stand its pink corner inside the fold, square to the crease, and bend",
-      "the arm until it lies along both sides of that corner.",
+      "angle. Hold it square to the crease, with its pink corner inside the fold. Look",
+      "along the crease, and bend the arm until it lines up with both sides of the corner.",
     ],
     [
       "Take the arms in the order of the threading steps. Glue an arm's shoulder, pass",
