@@ -333,3 +333,21 @@ test "the guide says to look along a crease, and not to lay the arm on the gauge
   told = guide_for("Cmaj7")
   expect told.contains("Look along the crease") and not told.contains("lies along")
 }
+
+// Arm 2 is above F5's place, but arm 5's step doesn't name it.
+test "the guide warns that a mallet's place may be under an earlier arm" with scenarios {
+  with_tool(() => {
+    expect run_command("Ebm9 --initials JM --kit kit --paper letter") == steps_printed([
+      "Arm 1: to D♭5",
+      "Arm 2: over 1, to G♭5",
+      "Arm 4: over 1, over 2, to D♭6",
+      "Arm 3: over 4, to E♭3",
+      "Arm 5: over 3, under 1, to F5",
+      "Arm 8: over 3, to B♭3",
+      "Arm 6: over 8, to E♭2",
+      "Arm 7: over 6, under 3, to F4",
+    ])
+  })
+
+  expect guide_for("Ebm9").contains("An earlier arm may be above a mallet's place")
+}
