@@ -59,6 +59,13 @@ fn is_between(p: Flat, a: Flat, b: Flat) -> Bool {
   a.cross(p) * a.cross(b) >= 0.0 and b.cross(p) * b.cross(a) >= 0.0
 }
 
+// The steps leave out whatever is beyond a mallet's fold, so every guide has to cover that.
+pub fn explains_unnamed_arms(guide: [Group]) -> Bool {
+  ["above a mallet's place", "even if the step doesn't name it", "slide the mallet under"].all(
+    words => guide.any(group => group.prose().contains(words))
+  )
+}
+
 // Works the steps out from the folded arms, as the owner worded the rule.
 pub fn steps_for(arms: [Cutout]) -> List<Text> {
   // z runs away from the audience, so these go from shoulder to mallet.

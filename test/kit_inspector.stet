@@ -4,7 +4,7 @@ import vectors { vec3 }
 import ./diagram { shows_every_crossing, shows_the_weave }
 import ./initials { tells_what_to_cut }
 import ./inspector { cuts_are_clear, folds_are_clear, labels_match }
-import ./kit_aids { explains_the_gauges, gauges_fit, has_cuts, steps_for }
+import ./kit_aids { explains_the_gauges, explains_unnamed_arms, gauges_fit, has_cuts, steps_for }
 import ./kit_pages { Page, read_page }
 import ./kit_parts { Glued, Printed, glue }
 import ./legend { read_legend }
@@ -101,6 +101,7 @@ fn has_a_true_guide(kit: Printout, pages: [Page], model: [Cutout]) -> Bool {
       words => lines.any(line => line.contains(words))
     )
     and explains_the_gauges(guide)
+    and explains_unnamed_arms(guide)
     and tells_what_to_cut(guide, model[0])
     and lines.filter(line => line.starts_with("Arm ")) == kit.steps
     and describes_the_torch(guide)
