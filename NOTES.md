@@ -80,6 +80,8 @@ None.
 - A gauge may run off a slanted arm. So the guide says to hold it square to the crease, look along the
   crease, and bend the arm until it lines up with both sides of the corner.
 - Two arms that cross twice are named twice. Crossings are found to a micron, however slight they are.
+- Every guide says that an earlier arm may be above a mallet's place even if the step doesn't name it,
+  and that the mallet then slides under it.
 - A seam's tab is the left part's edge, and keeps its pattern, so its label shows on the finished
   model. The marimba's seam is on the unplayed key that's nearest the middle, so it moves with the
   chord.

@@ -49,6 +49,8 @@ shoulder to mallet before you begin the next. A line lists its crossings with th
     Arm 1: to C4
     Arm 7: over 6, under 5, to G3
 
+An earlier arm may be above a mallet's place even if the line doesn't name it. Slide the mallet under.
+
 ## Initials
 `--initials JM` cuts two capitals through the wall, so that they light up with the players. The first
 is between the heads of the two players on the audience's left, and the second between the other
@@ -160,6 +162,7 @@ preview and the kit draw the plan, with the right holes, keys, labels and angles
   - there's a gauge for each printed angle and no other, with the right corner and 12 mm sides
   - the steps are those that it gets by folding the sheet's arms and trying every order
   - the guide has those steps, the true diagram, and the same torch at twice the distance and height
+  - the guide says to look along a crease at its gauge, and warns of an arm above a mallet's place
 
 `stet test --scripts` inspects the sheets for the 396 chords that a seed can choose, and for 260
 slash chords, clusters, eight-note chords and others that are slow to weave. It runs the search alone

@@ -58,7 +58,7 @@ test "the inspector notices a page that's wrong" {
   expect faults_with(kit, 3, "page 3 of 7", "page 2 of 7") == [:heading_is_wrong]
   expect faults_with(kit, 3, ">C<", ">D<") == [:heading_is_wrong]
   expect faults_with(kit, 3, "150,19 ", "149,19 ") == [:heading_is_wrong]
-  expect faults_with(kit, 1, "translate(10,219)", "translate(10,226)") == [:too_near_the_edge]
+  expect faults_with(kit, 1, "translate(10,222)", "translate(10,226)") == [:too_near_the_edge]
   expect faults_with(kit, 1, "70 cm up, ", "70 cm up, ".repeat(6)) == [:too_near_the_edge]
   expect faults_with(kit, 6, "translate(181,27)", "translate(161,27)") == [:pieces_collide]
   expect faults_with(kit, 7, "font-size='2.15'", "font-size='1.4'") == [:lettering_is_illegible]
@@ -118,6 +118,7 @@ test "the inspector notices steps or a guide that would mislead" {
   expect faults_with(kit, 1, "160 cm", "80 cm") == [:guide_misleads]
   expect faults_with(kit, 1, "small light", "light") == [:guide_misleads]
   expect faults_with(kit, 1, "lines up with", "lies along") == [:guide_misleads]
+  expect faults_with(kit, 1, "mallet under", "mallet over") == [:guide_misleads]
   expect faults_with(kit, 1, "#ff9626", "#58b4ff") == [:guide_misleads]
 }
 

@@ -37,7 +37,8 @@ fn instructions(initials: Initials?) -> List<List<Text>> {
     [
       "Take the arms in the order of the threading steps. Glue an arm's shoulder, pass",
       "it over and under the arms that its step names, and glue its mallet to its note.",
-      "Finish each arm before you begin the next.",
+      "An earlier arm may be above a mallet's place even if the step doesn't name it.",
+      "If so, slide the mallet under it. Finish each arm before you begin the next.",
     ],
     [
       "In a dark room, hold a small light {torch_up} cm up, {torch_behind} cm behind the wall's middle.",
@@ -54,9 +55,9 @@ pub fn kit_guide(strips: [Strip], steps: [Text], initials: Initials?) -> Html {
   var art = svg.moved(numbered_instructions(initials), point(left, top + 6.0))
 
   // The legend grows as much as the pieces do, so that its dashes match theirs.
-  art.add(svg.enlarged(guide.legend(), point(left, 120.0), F64(kit_scale)))
-  art.add(svg.enlarged(guide.diagram(strips), point(left + 19.0, 143.0), diagram_scale))
-  art.add(svg.moved(step_list(steps), point(left, 219.0)))
+  art.add(svg.enlarged(guide.legend(), point(left, 127.0), F64(kit_scale)))
+  art.add(svg.enlarged(guide.diagram(strips), point(left + 19.0, 148.0), diagram_scale))
+  art.add(svg.moved(step_list(steps), point(left, 222.0)))
   art
 }
 

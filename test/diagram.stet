@@ -9,7 +9,7 @@ import ./shapes { Flat, middle }
 // Each arm has its own color. All the way along it, the diagram has the color of whichever arm is
 // highest there.
 pub fn shows_the_weave(sheet: [Group], arms: [Cutout]) -> Bool {
-  diagram = sheet.first_where(group => group.says("above")) else return false
+  diagram = sheet.first_where(group => group.prose().starts_with("From above")) else return false
   model = Model(arms)
   (origin, scale) = calibrate(diagram, arms) else return false
   Set.of(arms.map(arm => copy arm.tabs[0].ink)).size == arms.size
@@ -22,7 +22,7 @@ pub fn shows_the_weave(sheet: [Group], arms: [Cutout]) -> Bool {
 // Wherever two arms cross, the diagram has the color of the higher of those two, so that a person
 // can tell how to thread them.
 pub fn shows_every_crossing(sheet: [Group], arms: [Cutout]) -> Bool {
-  diagram = sheet.first_where(group => group.says("above")) else return false
+  diagram = sheet.first_where(group => group.prose().starts_with("From above")) else return false
   (origin, scale) = calibrate(diagram, arms) else return false
   arms.all(arm => crossings(arm, arms).filter(found => found.is_over).all(found => {
     [-0.4, 0.0, 0.4].all(aside => {
