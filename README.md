@@ -13,8 +13,9 @@ solid, and those weave over and under one another to rest their mallets on your 
     ./marimba Am7 --kit am7                  # a kit at twice the size, in the folder am7
     ./marimba Am7 --initials JM -o sheet.svg # with two letters that shine from the wall
 
-With no chord or seed it picks a chord itself, and without `-o` it prints the SVG. A name is a root,
-alone or with one of these endings. Spell out any other chord's notes.
+With no chord or seed it picks a chord itself, and without `-o` it prints the SVG. If an option is
+given twice, the last one counts. A name is a root, alone or with one of these endings. Spell out any
+other chord's notes.
 
     m dim aug 5 sus2 sus4 6 m6 6/9 add9 madd9 7 maj7 m7 mMaj7 m7b5 dim7 7sus4
     7b5 7#5 7b9 7#9 7#11 maj7#11 9 maj9 m9 11 m11 13 maj13 m13

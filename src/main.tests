@@ -351,3 +351,14 @@ test "the guide warns that a mallet's place may be under an earlier arm" with sc
 
   expect guide_for("Ebm9").contains("An earlier arm may be above a mallet's place")
 }
+
+test "if an option is given twice, the last one counts" with scenarios {
+  with_tool(() => {
+    expect run_command("--seed 8 -s 7 --initials J --initials JM -o first.svg --out last.svg")
+      == CommandResult {}
+    expect read_file("last.svg") == sheet(chord.from_seed(7), "JM")
+    expect run_command("C --kit first --kit last --paper a4 --paper letter").exit_code == 0
+    expect read_file("last/page-1.svg") == Kit(chord.parse("C")).pages(:letter)[0]
+    expect read_file("first.svg") is none and read_file("first/page-1.svg") is none
+  })
+}
