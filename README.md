@@ -20,8 +20,8 @@ other chord's notes.
     m dim aug 5 sus2 sus4 6 m6 6/9 add9 madd9 7 maj7 m7 mMaj7 m7b5 dim7 7sus4
     7b5 7#5 7b9 7#9 7#11 maj7#11 9 maj9 m9 11 m11 13 maj13 m13
 
-A sharp is `#` or `♯`, and a flat is `b` or `♭`. A sign goes straight after its letter, so `C E ♭ G` is
-refused. A `b` by itself is the note B.
+A sharp is `#` or `♯`, and a flat is `b` or `♭`. A note's sign goes straight after its letter, so
+`C E ♭ G` is refused. A `b` by itself is the note B.
 
 Print on thin card. You need a craft knife and glue, and the instructions are on the sheet. The
 model is 19 cm wide, and every piece scales together, so you can fit the sheet to Letter, or to A3
@@ -150,7 +150,7 @@ preview and the kit draw the plan, with the right holes, keys, labels and angles
   Three previews with initials are compared with their sheets, and a kit's letters are laid over its
   sheet's like any other hole. For two chords, a sheet with initials differs only by their holes and
   one instruction. Three kits, two of them without initials, are held to their checksums, but for the
-  guide's instructions and where its parts are.
+  guide's instructions and the places of the guide's parts.
 - **The kit.** Another inspector reads the pages, glues the seams by their labels, and lays each piece
   over the sheet's at exactly half its size. So the kit's model keeps the rules that the sheet's does.
   It finds that:
