@@ -118,7 +118,7 @@ preview and the kit draw the plan, with the right holes, keys, labels and angles
   The search is the same on every run, and none of the 21,780 chords needs 750.
   slow/named_speed.stet checks that no named chord takes as long as a second.
 - **That a sheet whose chests are all 55% lit doesn't change.** Six such chords' sheets and previews
-  are held to their checksums, but for the instruction that places the torch.
+  are held to their checksums.
 - **The sheet.** An inspector that shares no code with the program reads the SVG, and folds and glues
   it as a person would, by the dashes, the legend and the labels. It finds that:
   - the lines to cut, and nothing else, are solid black
@@ -149,8 +149,7 @@ preview and the kit draw the plan, with the right holes, keys, labels and angles
 
   Three previews with initials are compared with their sheets, and a kit's letters are laid over its
   sheet's like any other hole. For two chords, a sheet with initials differs only by their holes and
-  one instruction. Three kits, two of them without initials, are held to their checksums, but for the
-  guide's instructions and the places of the guide's parts.
+  one instruction. Three kits, two of them without initials, are held to their checksums.
 - **The kit.** Another inspector reads the pages, glues the seams by their labels, and lays each piece
   over the sheet's at exactly half its size. So the kit's model keeps the rules that the sheet's does.
   It finds that:
