@@ -5,7 +5,7 @@ import /test/inspector { faults }
 import /test/picture { groups }
 import /test/preview_inspector { mismatches }
 
-fn with_tool(scene: fn()) { scenarios.run(main, autostart: false, scene) }
+pub fn with_tool(scene: fn()) { scenarios.run(main, autostart: false, scene) }
 
 fn refusal(message: Str) -> CommandResult {
   CommandResult { exit_code: 2, stderr: "marimba: {message}\n" }
@@ -89,11 +89,19 @@ test "a mistake is explained, and nothing is written" with scenarios {
   with_tool(() => {
     expect run_command("C C -o sheet.svg") == refusal("a chord needs at least two different notes")
     expect run_command("H7 -o sheet.svg").stderr.starts_with("marimba: can't read \"H7\"")
-    expect run_command("C --seed 1 -o sheet.svg").exit_code == 2
+    both = run_command("C --seed 1 -o sheet.svg")
+    expect both.exit_code == 2 and both.stdout.is_empty() and both.stderr.contains("seed")
     nine = run_command("C Db D Eb E F F# G Ab -o sheet.svg")
     expect nine.exit_code == 2 and nine.stdout.is_empty() and nine.stderr.contains("eight")
     expect read_file("sheet.svg") is none
-    expect run_command("C -o missing/sheet.svg").exit_code == 1
+  })
+}
+
+test "a sheet isn't saved in a folder that's missing" with scenarios {
+  with_tool(() => {
+    failed = run_command("C -o missing/sheet.svg")
+    expect failed.exit_code == 1 and failed.stdout.is_empty() and failed.stderr.contains("missing")
+    expect read_file("missing/sheet.svg") is none
   })
 }
 
@@ -110,96 +118,6 @@ test "a sign with no letter is refused, and its word is quoted as it was typed" 
     expect refused.exit_code == 2 and refused.stdout.is_empty()
     expect refused.stderr.starts_with("marimba: can't read \"{quoted}\":")
     expect read_file("kit/page-1.svg") is none and read_file("sheet.svg") is none
-  })
-}
-
-fn steps_printed(lines: [Str]) -> CommandResult {
-  CommandResult { stdout: lines.join("\n") + "\n" }
-}
-
-test "--kit prints the threading steps" with scenarios {
-  with_tool(() => {
-    expect run_command("C --kit kit") == steps_printed([
-      "Arm 1: to C4",
-      "Arm 4: over 1, to E4",
-      "Arm 5: to G2",
-      "Arm 8: over 5, to C3",
-      "Arm 6: over 8, to C2",
-      "Arm 7: over 6, under 5, to G3",
-      "Arm 2: over 4, over 7, to E3",
-      "Arm 3: over 2, under 1, to G5",
-    ])
-  })
-}
-
-test "the steps are the same on either paper" with scenarios {
-  paper = each("", "--paper a4", "--paper letter")
-  with_tool(() => {
-    expect run_command("Ebm7 --kit kit {paper}") == steps_printed([
-      "Arm 1: to B♭4",
-      "Arm 4: over 1, to D♭5",
-      "Arm 2: over 4, to D♭4",
-      "Arm 3: over 2, under 1, to B♭5",
-      "Arm 5: to E♭2",
-      "Arm 6: over 5, to E♭3",
-      "Arm 8: over 5, over 6, to G♭3",
-      "Arm 7: over 8, under 5, to G♭2",
-    ])
-  })
-}
-
-test "the first arm to glue needn't be arm 1" with scenarios {
-  with_tool(() => {
-    expect run_command("Em7b5 --kit kit --paper a4") == steps_printed([
-      "Arm 6: to D4",
-      "Arm 1: over 6, to G3",
-      "Arm 2: over 6, to E3",
-      "Arm 4: over 2, over 1, to D5",
-      "Arm 3: over 4, over 6, to B♭2",
-      "Arm 8: over 3, over 2, to B♭3",
-      "Arm 7: over 8, to G2",
-      "Arm 5: under 6, over 8, over 7, to E2",
-    ])
-  })
-}
-
-test "a seed chooses a kit's chord" with scenarios {
-  with_tool(() => {
-    expect run_command("--seed 7 --kit kit") == steps_printed([
-      "Arm 2: to G5",
-      "Arm 4: over 2, to E♭6",
-      "Arm 3: over 4, to E♭5",
-      "Arm 1: under 2, over 4, over 3, to G4",
-      "Arm 5: to C3",
-      "Arm 8: over 5, to A♭3",
-      "Arm 6: over 8, to A♭2",
-      "Arm 7: over 6, under 5, to C4",
-    ])
-  })
-}
-
-test "a lowercase b is the note B, and a ♭ after it makes B flat" with scenarios {
-  with_tool(() => {
-    expect run_command("C E b G --kit kit") == steps_printed([
-      "Arm 3: to G2",
-      "Arm 5: over 3, to E5",
-      "Arm 2: over 5, to E4",
-      "Arm 1: over 2, over 5, to G3",
-      "Arm 4: over 5, over 3, to C3",
-      "Arm 7: over 3, over 4, over 1, to B3",
-      "Arm 6: over 7, to C2",
-      "Arm 8: over 6, under 3, to B2",
-    ])
-    expect run_command("b♭7♭9/a♭ --kit kit") == steps_printed([
-      "Arm 1: to B♭5",
-      "Arm 3: over 1, to F6",
-      "Arm 5: to D3",
-      "Arm 8: over 5, to A♭3",
-      "Arm 6: over 8, to A♭2",
-      "Arm 7: over 6, under 5, to B4",
-      "Arm 2: over 3, over 7, to D4",
-      "Arm 4: over 2, under 1, to B5",
-    ])
   })
 }
 
@@ -258,28 +176,9 @@ test "--initials works with a seed and a preview, and may repeat a letter" with 
   })
 }
 
-test "a kit with initials has the chord's usual steps" with scenarios {
+test "--initials works with a kit" with scenarios {
   with_tool(() => {
-    expect run_command("Am7 --initials JM --kit kit") == steps_printed([
-      "Arm 1: to E5",
-      "Arm 4: over 1, to G6",
-      "Arm 2: under 1, over 4, to E6",
-      "Arm 3: over 4, to A3",
-      "Arm 5: to A2",
-      "Arm 6: over 5, to G3",
-      "Arm 8: over 5, over 6, over 3, to C4",
-      "Arm 7: over 8, under 5, to C3",
-    ])
-    expect run_command("D/F# --initials sT --kit kit --paper letter") == steps_printed([
-      "Arm 8: to D4",
-      "Arm 3: over 8, to F♯3",
-      "Arm 4: over 3, to D6",
-      "Arm 2: over 4, to A5",
-      "Arm 1: over 2, over 4, to F♯4",
-      "Arm 6: over 3, over 1, to D5",
-      "Arm 7: over 8, to A2",
-      "Arm 5: over 6, under 8, over 7, to F♯2",
-    ])
+    expect run_command("D/F# --initials sT --kit kit --paper letter").exit_code == 0
     for i, svg in Kit(chord.parse("D/F#"), "ST").pages(:letter) {
       expect read_file("kit/page-{i + 1}.svg") == svg
     }
@@ -330,20 +229,7 @@ test "the guide says to look along a crease, and not to lay the arm on the gauge
 }
 
 // Arm 2 is above F5's place, but arm 5's step doesn't name it.
-test "the guide warns that a mallet's place may be under an earlier arm" with scenarios {
-  with_tool(() => {
-    expect run_command("Ebm9 --initials JM --kit kit --paper letter") == steps_printed([
-      "Arm 1: to D♭5",
-      "Arm 2: over 1, to G♭5",
-      "Arm 4: over 1, over 2, to D♭6",
-      "Arm 3: over 4, to E♭3",
-      "Arm 5: over 3, under 1, to F5",
-      "Arm 8: over 3, to B♭3",
-      "Arm 6: over 8, to E♭2",
-      "Arm 7: over 6, under 3, to F4",
-    ])
-  })
-
+test "the guide warns that a mallet's place may be under an earlier arm" {
   expect guide_for("Ebm9").contains("An earlier arm may be above a mallet's place")
 }
 
@@ -352,8 +238,12 @@ test "if an option is given twice, the last one counts" with scenarios {
     expect run_command("--seed 8 -s 7 --initials J --initials JM -o first.svg --out last.svg")
       == CommandResult {}
     expect read_file("last.svg") == sheet(chord.from_seed(7), "JM")
-    expect run_command("C --kit first --kit last --paper a4 --paper letter").exit_code == 0
-    expect read_file("last/page-1.svg") == Kit(chord.parse("C")).pages(:letter)[0]
+    repeated = "--seed 8 -s 7 --kit first --kit last --paper a4 --paper letter"
+    expect run_command(repeated).exit_code == 0
+    for i, svg in Kit(chord.from_seed(7)).pages(:letter) {
+      expect read_file("last/page-{i + 1}.svg") == svg
+    }
+
     expect read_file("first.svg") is none and read_file("first/page-1.svg") is none
   })
 }

@@ -1,23 +1,28 @@
+import server/scenarios { CommandResult, run_command }
 import ./chord
+import ./main { with_tool }
 import ./strips { strips }
 import ./weave
+
+// Each paragraph has a comment, one or more commands, and the steps that each of those prints.
+const known_steps: [u8] = embed "../test/known_steps.txt"
+
+test "the command prints the known steps" with scenarios {
+  paragraphs = known_steps.utf8_lossy().split_text("\n\n").map(paragraph => "{paragraph}")
+  lines = each(paragraphs).lines()
+  commands = lines.filter_map(line => line.strip_prefix("$ marimba "))
+  steps = lines.filter(line => line.starts_with("Arm "))
+  expect not commands.is_empty() and steps.size == 8
+  with_tool(() => {
+    for words in commands {
+      expect run_command(words) == CommandResult { stdout: steps.join("\n") + "\n" }
+    }
+  })
+}
 
 fn lines_for(words: Str) -> List<Text> {
   held = chord.parse(words)
   threading_steps(strips(weave.for_chord(held), held))
-}
-
-test "each arm's line lists its crossings with the arms before it, and then its key" {
-  expect lines_for("C") == [
-    "Arm 1: to C4",
-    "Arm 4: over 1, to E4",
-    "Arm 5: to G2",
-    "Arm 8: over 5, to C3",
-    "Arm 6: over 8, to C2",
-    "Arm 7: over 6, under 5, to G3",
-    "Arm 2: over 4, over 7, to E3",
-    "Arm 3: over 2, under 1, to G5",
-  ]
 }
 
 // Returns the words for each crossing of two arms, in the line of whichever is glued later.

@@ -35,6 +35,13 @@ done
 "$PROGRAM" H7 --kit refused 2> error && exit 1
 [ ! -e refused ]
 
+# Nor does a --kit that a later one overrides, or a sheet that's to go in a missing folder.
+"$PROGRAM" --seed 8 -s 7 --kit first --kit last > steps
+[ -e last/page-7.svg ]
+[ ! -e first ]
+"$PROGRAM" C -o missing/sheet.svg 2> error && exit 1
+[ ! -e missing ]
+
 code=0
 "$PROGRAM" H7 2> error || code=$?
 [ "$code" = 2 ]
