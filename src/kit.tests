@@ -19,11 +19,10 @@ test "a name that's too long for a line gives way to the chord's notes" {
   expect pages.all(svg => svg.contains(">C E♭ G</text>"))
 }
 
-test "the first page is the guide, with the steps and the doubled torch, and nothing to cut out" {
+test "the first page is the guide, with the steps, and nothing to cut out" {
   kit = Kit(chords.parse("C"))
   guide = kit.pages(:a4)[0]
   expect not guide.contains("class='cut'")
-  expect guide.contains("light 70 cm up, 160 cm behind the wall")
   expect kit.steps.size == 8 and kit.steps.all(step => guide.contains(">{step}</text>"))
 }
 
@@ -59,7 +58,8 @@ test "the inspector notices a page that's wrong" {
   expect faults_with(kit, 3, ">C<", ">D<") == [:heading_is_wrong]
   expect faults_with(kit, 3, "150,19 ", "149,19 ") == [:heading_is_wrong]
   expect faults_with(kit, 1, "translate(10,222)", "translate(10,226)") == [:too_near_the_edge]
-  expect faults_with(kit, 1, "70 cm up, ", "70 cm up, ".repeat(6)) == [:too_near_the_edge]
+  expect faults_with(kit, 1, "In a dark room, ", "In a dark room, ".repeat(4))
+    == [:too_near_the_edge]
   expect faults_with(kit, 6, "translate(181,27)", "translate(161,27)") == [:pieces_collide]
   expect faults_with(kit, 7, "font-size='2.15'", "font-size='1.4'") == [:lettering_is_illegible]
   expect faults_with(kit, 2, "fill='#fff4d6'>W", "fill='#1c1230'>W") == [:lettering_is_illegible]

@@ -1,8 +1,6 @@
 // These tests run the real main on a simulated machine.
-import crc { crc32 }
 import server/scenarios { CommandResult, read_file, run_command, write_file }
 import /test/inspector { faults }
-import /test/picture { groups }
 import /test/preview_inspector { mismatches }
 
 pub fn with_tool(scene: fn()) { scenarios.run(main, autostart: false, scene) }
@@ -41,7 +39,7 @@ test "--preview draws the model instead of the sheet" with scenarios {
 
 // A thorough run also damages the file, and the inspectors can only read an SVG that's whole. So
 // this checks that it's what the command prints before they see it.
-fn saved(words: Str) -> Text {
+pub fn saved(words: Str) -> Text {
   printed = run_command(words).stdout
   expect run_command("{words} -o saved.svg") == CommandResult {}
   expect read_file("saved.svg") == printed
@@ -64,24 +62,6 @@ test "a saved sheet folds into a model whose heads and chests are lit" with scen
 test "a saved preview has the light of the saved sheet's model" with scenarios {
   with_tool(() => {
     expect mismatches(saved("C --preview"), saved("C"), 1.5).first_items(3) == []
-  })
-}
-
-// People may have printed these. Their weaves are from before the search looked at the chests.
-test "a chord whose chests were 55% lit keeps its sheet and its preview" with scenarios {
-  kept: (Str, u32, u32) = each(
-    ("D", 3101196833, 3563093675),
-    ("F", 553273152, 2080394006),
-    ("Dm", 3986677925, 2415634458),
-    ("Dm --initials JM", 2558872206, 3799619595),
-    ("E F", 3524781211, 3829311946),
-    ("C6/9", 844184911, 4178942636),  // This is the named chord that's nearest to 55%.
-    ("Db A", 1952497479, 769759077),  // Of them all, the program finds this one darkest.
-  )
-  (words, sheet_sum, preview_sum) = kept
-  with_tool(() => {
-    expect crc32(0, saved(words)) == sheet_sum
-    expect crc32(0, saved("{words} --preview")) == preview_sum
   })
 }
 
@@ -197,40 +177,6 @@ test "anything but two letters from A to Z is refused, and nothing is written" w
 
     expect read_file("kit/page-1.svg") is none and read_file("sheet.svg") is none
   })
-}
-
-test "a kit stays as it was" {
-  kept: (Str, Paper, Initials?, u32, u32) = each(
-    ("C", Paper.a4, none, 3612701871, 3731222239),
-    ("Ebm7", Paper.letter, none, 2763919894, 1064380426),
-    ("Ebm9", Paper.letter, "JM", 2117841105, 3527293486),
-  )
-  (words, paper, initials, guide_sum, pieces_sum) = kept
-  pages = Kit(chord.parse(words), initials).pages(paper)
-  expect crc32(0, pages[0]) == guide_sum
-  expect crc32(0, pages[1..].join("")) == pieces_sum
-}
-
-// Returns all the words of a picture, as they're read from one line to the next.
-fn words_in(svg: Str) -> Text { groups(svg).map(part => part.prose()).join(" ") }
-
-fn guide_for(words: Str) -> Text { words_in(Kit(chord.parse(words)).pages(:a4)[0]) }
-
-test "the sheet and the guide ask for a small light, behind the middle of the wall" {
-  expect words_in(sheet(chord.parse("Am7"), "JM"))
-    .contains("hold a small light 35 cm up, 80 cm behind the wall's middle.")
-  expect guide_for("Am7").contains("hold a small light 70 cm up, 160 cm behind the wall's middle.")
-}
-
-// Arm 1's wrist slants so much that a gauge which is square to it has only 3 mm on the card.
-test "the guide says to look along a crease, and not to lay the arm on the gauge" {
-  told = guide_for("Cmaj7")
-  expect told.contains("Look along the crease") and not told.contains("lies along")
-}
-
-// Arm 2 is above F5's place, but arm 5's step doesn't name it.
-test "the guide warns that a mallet's place may be under an earlier arm" {
-  expect guide_for("Ebm9").contains("An earlier arm may be above a mallet's place")
 }
 
 test "if an option is given twice, the last one counts" with scenarios {

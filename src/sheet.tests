@@ -258,36 +258,3 @@ test "initials add their holes and reword one instruction, and change nothing el
   expect added.size == 3 and added.all(line => line.starts_with("<polygon class='cut'"))
   expect lettered.lines().filter(line => not added.has(line)).join("\n") == old_lines.join("\n")
 }
-
-// These are shares of the font's size in Helvetica, with an average one for the capitals.
-table helvetica_width(letter: Char) -> F64 {
-  'i' or 'j' or 'l' or '\''       => 0.222
-  ' ' or ',' or '.' or 'f' or 't' => 0.278
-  'r'                             => 0.333
-  'c' or 'k' or 's' or 'v' or 'x' or 'y' or 'z' => 0.5
-  'm' or 'w'                      => 0.833
-  'a'..='z' or '0'..='9'          => 0.556
-  else                            => 0.7
-}
-
-// A machine that has no Helvetica or Arial may use DejaVu Sans, which is this much wider.
-const fallback_widening = 1.14
-
-test "the instructions fit between the margins and above the wall, in lettering of 2.7 mm" {
-  initials: Initials? = each(none, "JM")
-  parts = picture.groups(sheet(chords.parse("C"), initials))
-  wall_top = extent(paper.build(parts)[0].outline()).0.y
-  heading = parts.first_where(part => part.says(guide.title)) else panic("there's a heading")
-
-  // The title and the chord's name come first.
-  expect heading.marks.size > 2
-  for line in heading.marks[2..] {
-    (start, size) = (line.points[0], picture.measure(line.element, "font-size"))
-    letters = line.words().replace("&#39;", "'").char_list()
-    end = start.x + fallback_widening * size * letters.sum(helvetica_width)
-    expect size >= 2.7
-      and 8.0 <= start.x
-      and end <= 202.0
-      and start.y + 0.25 * size < wall_top - 1.0
-  }
-}

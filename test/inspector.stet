@@ -5,7 +5,7 @@ import ./crossings { crossings }
 import ./diagram { shows_every_crossing, shows_the_weave }
 import ./initials { are_in_place, can_be_cut, read_initials, tells_what_to_cut }
 import ./legend { is_conventional, read_legend }
-import ./light { describes_the_torch, throws_four_figures, torch }
+import ./light { torch_asked_for, throws_four_figures, torch }
 import ./paper { Cutout, place_of }
 import ./picture { Group, attribute, is_black, measure }
 import ./rays { Model }
@@ -57,7 +57,7 @@ pub fn faults(svg: Str, notes: [Text], initials: Str = "") -> List<Fault> {
     :diagram_hides_a_crossing => shows_every_crossing(sheet, arms)
     :wrong_notes => plays(pieces[1], notes)
     :falls_over => stands(pieces)
-    :torch_is_vague => describes_the_torch(sheet)
+    :torch_is_vague => torch_asked_for(sheet) is not none
     :light_is_blocked => throws_four_figures(Model(pieces), torch(svg, pieces[0]))
     :wrong_initials => read_initials(pieces[0]) == initials
     :initials_are_misplaced => are_in_place(pieces[0])

@@ -8,7 +8,7 @@ import ./kit_aids { explains_the_gauges, explains_unnamed_arms, gauges_fit, has_
 import ./kit_pages { Page, read_page }
 import ./kit_parts { Glued, Printed, glue }
 import ./legend { read_legend }
-import ./light { describes_the_torch, torch }
+import ./light { torch_asked_for, torch }
 import ./paper { Cutout, read_piece }
 import ./picture { Group }
 import ./shapes { extent }
@@ -104,7 +104,7 @@ fn has_a_true_guide(kit: Printout, pages: [Page], model: [Cutout]) -> Bool {
     and explains_unnamed_arms(guide)
     and tells_what_to_cut(guide, model[0])
     and lines.filter(line => line.starts_with("Arm ")) == kit.steps
-    and describes_the_torch(guide)
+    and torch_asked_for(guide) is not none
     and (far.y, far.z) == (2.0 * near.y, 2.0 * near.z)
     and shows_the_weave(guide, model[4..])
     and shows_every_crossing(guide, model[4..])

@@ -6,12 +6,19 @@ import ./rays { Model }
 import ./shade { lit_share, shadows_of }
 import ./shapes { Flat, Solid, extent, is_inside }
 
-// The torch is taken to be a point, in line with the middle of the wall. What's found with it only
-// holds for a builder who has been told the same.
-pub fn describes_the_torch(groups: [Group]) -> Bool {
-  groups.any(group => {
-    ["hold a small light", "behind the wall's middle"].all(words => group.prose().contains(words))
-  })
+// Returns how many centimeters up and behind the instructions put the torch, if they have all of
+// these words. The torch is taken to be a point, in line with the middle of the wall, and what's
+// found with it only holds for a builder who has been told the same.
+pub fn torch_asked_for(groups: [Group]) -> (Int, Int)? {
+  for group in groups {
+    prose = group.prose()
+    (_, some(rest)) = prose.cut_text("hold a small light ") else continue
+    (figures, some(_)) = rest.cut_text(" cm behind the wall's middle.") else continue
+    (up, some(behind)) = figures.cut_text(" cm up, ") else continue
+    return (try up.to_int(), try behind.to_int())
+  }
+
+  none
 }
 
 pub fn torch(svg: Str, wall: Cutout) -> Solid {

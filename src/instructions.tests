@@ -1,0 +1,64 @@
+// These tests read what the sheet and a kit's guide tell the builder.
+import /test/light { torch_asked_for }
+import /test/paper
+import /test/picture
+import /test/shapes { extent }
+import ./chord as chords
+import ./guide
+import ./kit { Kit }
+import ./sheet { sheet }
+import ./wall { Initials }
+
+fn guide_for(words: Str) -> Text { Kit(chords.parse(words)).pages(:a4)[0] }
+
+test "the sheet and the guide ask for a small light, behind the middle of the wall" {
+  expect torch_asked_for(picture.groups(sheet(chords.parse("Am7"), "JM"))) == (35, 80)
+  expect torch_asked_for(picture.groups(guide_for(each("Am7", "C")))) == (70, 160)
+}
+
+// Returns all the words of a picture, as they're read from one line to the next.
+fn words_in(svg: Str) -> Text { picture.groups(svg).map(part => part.prose()).join(" ") }
+
+// Arm 1's wrist slants so much that a gauge which is square to it has only 3 mm on the card.
+test "the guide says to look along a crease, and not to lay the arm on the gauge" {
+  told = words_in(guide_for("Cmaj7"))
+  expect told.contains("Look along the crease") and not told.contains("lies along")
+}
+
+// Arm 2 is above F5's place, but arm 5's step doesn't name it.
+test "the guide warns that a mallet's place may be under an earlier arm" {
+  expect words_in(guide_for("Ebm9")).contains("An earlier arm may be above a mallet's place")
+}
+
+// These are shares of the font's size in Helvetica, with an average one for the capitals.
+table helvetica_width(letter: Char) -> F64 {
+  'i' or 'j' or 'l' or '\''       => 0.222
+  ' ' or ',' or '.' or 'f' or 't' => 0.278
+  'r'                             => 0.333
+  'c' or 'k' or 's' or 'v' or 'x' or 'y' or 'z' => 0.5
+  'm' or 'w'                      => 0.833
+  'a'..='z' or '0'..='9'          => 0.556
+  else                            => 0.7
+}
+
+// A machine that has no Helvetica or Arial may use DejaVu Sans, which is this much wider.
+const fallback_widening = 1.14
+
+test "the instructions fit between the margins and above the wall, in lettering of 2.7 mm" {
+  initials: Initials? = each(none, "JM")
+  parts = picture.groups(sheet(chords.parse("C"), initials))
+  wall_top = extent(paper.build(parts)[0].outline()).0.y
+  heading = parts.first_where(part => part.says(guide.title)) else panic("there's a heading")
+
+  // The title and the chord's name come first.
+  expect heading.marks.size > 2
+  for line in heading.marks[2..] {
+    (start, size) = (line.points[0], picture.measure(line.element, "font-size"))
+    letters = line.words().replace("&#39;", "'").char_list()
+    end = start.x + fallback_widening * size * letters.sum(helvetica_width)
+    expect size >= 2.7
+      and 8.0 <= start.x
+      and end <= 202.0
+      and start.y + 0.25 * size < wall_top - 1.0
+  }
+}
