@@ -1,6 +1,6 @@
 // These tests run the real main on a simulated machine.
 import server/scenarios { CommandResult, read_file, run_command, write_file }
-import /test/inspector { faults }
+import /test/inspector { faults, faults_of }
 import /test/preview_inspector { mismatches }
 
 pub fn with_tool(scene: fn()) { scenarios.run(main, autostart: false, scene) }
@@ -54,9 +54,7 @@ test "a saved sheet folds into a model whose heads and chests are lit" with scen
     ("C Eb", "C E♭"),
     ("C Db D Eb E F F# G", "C D♭ D E♭ E F F♯ G"),
   )
-  with_tool(() => {
-    expect faults(saved(words), notes.words().map(note => "{note}")) == []
-  })
+  with_tool(() => { expect faults_of(saved(words), notes) == [] })
 }
 
 test "a saved preview has the light of the saved sheet's model" with scenarios {
