@@ -1,6 +1,6 @@
-import /test/kit_inspector { Fault, Printout, faults }
+import /test/kit_inspector { faults }
+import /test/printer { printout }
 import ./chord as chords
-import ./sheet { sheet }
 
 test "every page is the paper's size, and gives the chord and its own number" {
   (paper, size) = each(
@@ -26,113 +26,15 @@ test "the first page is the guide, with the steps, and nothing to cut out" {
   expect kit.steps.size == 8 and kit.steps.all(step => guide.contains(">{step}</text>"))
 }
 
-// A kit as the inspector gets it, to be spoiled in one way or another.
-fn printed(words: Str, paper: Paper = :a4, initials: Initials? = none) -> Printout {
-  held = chords.parse(words)
-  kit = Kit(held, initials)
-  Printout {
-    name: held.name,
-    paper: paper.name,
-    pages: kit.pages(paper),
-    steps: kit.steps,
-    sheet: sheet(held, initials),
-  }
-}
-
-// Returns the faults once `from` is replaced on the page with this number.
-fn faults_with(kit: Printout, number: Int, from: Str, to: Str) -> List<Fault> {
-  var spoiled = copy kit
-  spoiled.pages[number - 1] = kit.pages[number - 1].replace(from, to)
-  expect spoiled != kit
-  faults(spoiled)
-}
-
 test "the kit keeps every rule, on either paper" {
-  expect faults(printed(each("C", "Em7b5", "Cb Dbb Ebb Fb Gb Abb Bbb Ab"), each(Paper.all))) == []
-}
-
-test "the inspector notices a page that's wrong" {
-  kit = printed("C", :letter)
-  expect faults(Printout { ..kit, paper: "a4" }) == [:wrong_paper]
-  expect faults_with(kit, 3, "page 3 of 7", "page 2 of 7") == [:heading_is_wrong]
-  expect faults_with(kit, 3, ">C<", ">D<") == [:heading_is_wrong]
-  expect faults_with(kit, 3, "150,19 ", "149,19 ") == [:heading_is_wrong]
-  expect faults_with(kit, 1, "translate(10,222)", "translate(10,226)") == [:too_near_the_edge]
-  expect faults_with(kit, 1, "In a dark room, ", "In a dark room, ".repeat(4))
-    == [:too_near_the_edge]
-  expect faults_with(kit, 6, "translate(181,27)", "translate(161,27)") == [:pieces_collide]
-  expect faults_with(kit, 7, "font-size='2.15'", "font-size='1.4'") == [:lettering_is_illegible]
-  expect faults_with(kit, 2, "fill='#fff4d6'>W", "fill='#1c1230'>W") == [:lettering_is_illegible]
-  expect faults_with(kit, 4, "fill='#6b6480'", "fill='#1c1230'") == [:cut_marks_mislead]
-}
-
-test "the inspector notices a kit that isn't the sheet's model" {
-  kit = printed("C")
-  expect faults(Printout { ..kit, sheet: printed("C/E").sheet }).has(:shape_differs)
-  expect faults_with(kit, 6, "scale(2)", "scale(1.999)").has(:shape_differs)
-  expect faults_with(
-    kit,
-    5,
-    "'0.25' stroke-dasharray='1.6 0.5 0.3 0.5'",
-    "'0.25' stroke-dasharray='0.5 0.5'",
-  ) == [:shape_differs]
-  expect faults_with(kit, 3, "fill='#4a358c'", "fill='#35246b'") == [:pattern_differs]
-  expect faults_with(kit, 1, "scale(2)", "scale(1.8)") == [:fold_marks_mislead]
-}
-
-test "the inspector notices a seam that's wrong" {
-  kit = printed("C")
-  overlap = "points='86.5,-88 91.5,-88 91.5,0 86.5,0'"
-  expect faults_with(kit, 2, ">W<", ">K<").has(:tab_is_unmatched)
-  expect faults_with(kit, 2, "{overlap} fill='none'", "{overlap} fill='#35246b'")
-    == [:pattern_differs]
-  expect faults_with(kit, 3, overlap, "points='87.5,-88 92.5,-88 92.5,0 87.5,0'")
-    .has(:shape_differs)
-  expect faults_with(kit, 3, overlap, "points='86.5,-88 91.5,-88 91.5,0 86.5,-1'")
-    .has(:seam_is_unsound)
-
-  // The first overlap is too narrow, and the second reaches a player.
-  for wrong in ["87,-88 90.5,-88 90.5,0 87,0", "86.5,-88 99,-88 99,0 86.5,0"] {
-    pages = kit.pages.map(svg => svg.replace(overlap, "points='{wrong}'"))
-    expect faults(Printout { ..kit, pages }).has(:seam_is_unsound)
-  }
-}
-
-test "the inspector notices a gauge that's wrong" {
-  kit = printed("Em7b5")
-  expect faults_with(kit, 6, ">40°<", ">50°<") == [:gauges_are_wrong]
-  expect faults_with(kit, 6, "(181,27)", "(181,27) scale(0.7)").has(:gauges_are_wrong)
-  expect faults_with(kit, 6, "class='cut' points='0,0 16", "class='cut' points='0,0 15")
-    == [:gauges_are_wrong]
-  expect faults_with(kit, 7, "40°<", "50°<").has(:gauges_are_wrong)
-}
-
-test "the inspector notices steps or a guide that would mislead" {
-  kit = printed("C")
-  var reordered = copy kit.steps
-  reordered.swap(1, 2)
-  for steps in [reordered, kit.steps.map(step => step.replace("under 5", "over 5"))] {
-    expect faults(Printout { ..kit, steps }) == [:steps_are_wrong, :guide_misleads]
-  }
-
-  expect faults_with(kit, 1, "160 cm", "80 cm") == [:guide_misleads]
-  expect faults_with(kit, 1, "small light", "light") == [:guide_misleads]
-  expect faults_with(kit, 1, "lines up with", "lies along") == [:guide_misleads]
-  expect faults_with(kit, 1, "mallet under", "mallet over") == [:guide_misleads]
-  expect faults_with(kit, 1, "#ff9626", "#58b4ff") == [:guide_misleads]
+  expect faults(printout(each("C", "Em7b5", "Cb Dbb Ebb Fb Gb Abb Bbb Ab"), each(Paper.all))) == []
 }
 
 test "a kit has the sheet's initials at twice the size, on either paper" {
-  expect faults(printed("Am7", each(Paper.all), each("JM", "BW"))) == []
-}
-
-test "the inspector notices a kit whose initials aren't the sheet's" {
-  kit = printed("C", initials: "JM")
-  expect faults(Printout { ..kit, sheet: sheet(chords.parse("C"), "JN") }).has(:shape_differs)
-  expect faults_with(kit, 1, "white letters", "white players") == [:guide_misleads]
+  expect faults(printout("Am7", each(Paper.all), each("JM", "BW"))) == []
 }
 
 test "initials change only the guide and the wall's two pages" {
-  (plain, lettered) = (printed("Em7b5"), printed("Em7b5", initials: "JM"))
+  (plain, lettered) = (printout("Em7b5"), printout("Em7b5", initials: "JM"))
   expect lettered.steps == plain.steps and lettered.pages[3..] == plain.pages[3..]
 }

@@ -23,14 +23,6 @@ const book = """
   #...#  .###.  #....  .##.#  #...#  .###.  ..#..  .###.  ..#..  .#.#.  #...#  ..#..  #####
   """
 
-// Returns the initials for the chord at this place in a survey. Two chords in three have some, and
-// they go through every pair of letters.
-pub fn initials_for(place: Int) -> Text? {
-  if place % 3 == 0 { return none }
-  (first, second) = (place % 26, (place + place / 26) % 26)
-  "{alphabet[first..=first]}{alphabet[second..=second]}"
-}
-
 // Returns the letter that's most like the holes, as they are on the page.
 pub fn read_letter(holes: [List<Flat>]) -> Text {
   // The outer dots are in the middles of the outer strokes.

@@ -5,7 +5,6 @@ import /src/sheet { sheet }
 import /src/wall { Initials }
 import ./chord_book { Entry }
 import ./inspector
-import ./letter_book { initials_for }
 import ./paper
 import ./picture
 
@@ -33,6 +32,14 @@ pub fn survey(chords: [Entry]) -> u8 {
 
   Console.print("{chords.size} chords, {problems} problems")
   if problems == 0 { 0 } else { 1 }
+}
+
+// Returns the initials for the chord at this place in a survey. Two chords in three have some, and
+// they go through every pair of letters.
+pub fn initials_for(place: Int) -> Text? {
+  if place % 3 == 0 { return none }
+  (first, second) = (place % 26, (place + place / 26) % 26)
+  "{Char(u8('A' + first))}{Char(u8('A' + second))}"
 }
 
 fn inspect(entry: Entry, initials: Initials?) -> Finding {
