@@ -1,7 +1,7 @@
 // Chooses the order to glue the arms in, and says how to thread each one through those before it.
 import ./arm { Arm }
+import ./crossing { crossing_depth }
 import ./strips { Strip }
-import ./tangle { crossing_depth }
 
 // `upper` and `lower` are indexes of arms.
 data Crossing { upper: Int, lower: Int, depth: Int }

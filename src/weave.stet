@@ -5,9 +5,10 @@ import ./arm { Arm, Joint, Section, are_clear, mm, never_touch }
 import ./chord { Chord }
 import ./keyboard { Key, Keyboard, plays, plays_in_any_order, share_out }
 import ./measures { marimba_height }
-import ./tangle { all_crossings_show, all_weave, are_woven }
 import ./players { Player, Shoulder, shoulder_at, shoulder_width }
 import ./shadows { Span, lit_share, shades_above }
+import ./tangle
+import ./weave_rules { all_crossings_show, all_weave, are_woven }
 
 // `keys[i]` is the key that `arms[i]` plays. The arms are in the order of their shoulders.
 pub type Weave {

@@ -18,8 +18,8 @@ test "each arm runs from its own shoulder to its own key" {
 test "each arm goes over one arm and under another" {
   arms = for_chord(chords.parse(each(samples))).arms
   for a in arms {
-    expect arms.any(b => tangle.meeting(a, b).goes_over)
-    expect arms.any(b => tangle.meeting(a, b).goes_under)
+    expect arms.any(b => weave_rules.meeting(a, b).goes_over)
+    expect arms.any(b => weave_rules.meeting(a, b).goes_under)
   }
 }
 
