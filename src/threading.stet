@@ -1,6 +1,6 @@
 // Chooses the order to glue the arms in, and says how to thread each one through those before it.
 import ./arm { Arm }
-import ./crossing { crossing_depth }
+import ./crossing { crossing_of }
 import ./strips { Strip }
 
 // `upper` and `lower` are indexes of arms.
@@ -22,17 +22,17 @@ pub fn threading_steps(strips: [Strip]) -> List<Text> {
   })
 }
 
-// Returns every crossing, from the wall outward. Unlike the search, this counts one that's at the
-// very end of a stick, since that has to be threaded too.
+// Returns every crossing, from the wall outward. Unlike `weave_rules.meeting`, this counts one
+// that's at the very end of a stick, since that has to be threaded too.
 fn crossings(arms: [Arm]) -> List<Crossing> {
   var found = List<Crossing>()
   for i in 0..arms.size {
     for j in 0..i {
       for a in arms[i].panels {
         for b in arms[j].panels {
-          depth = crossing_depth(a, b) else continue
-          (upper, lower) = if a.at(depth).height > b.at(depth).height { (i, j) } else { (j, i) }
-          found.push(Crossing { upper, lower, depth })
+          met = crossing_of(a, b) else continue
+          (upper, lower) = if met.first_is_upper { (i, j) } else { (j, i) }
+          found.push(Crossing { upper, lower, depth: met.depth() })
         }
       }
     }

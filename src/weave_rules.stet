@@ -1,7 +1,7 @@
 // The rules for how a weave's arms cross: each goes over one arm and under another, and every
 // crossing can be seen from above.
 import ./arm { Arm, Panel, Section, are_clear, mm }
-import ./crossing { crossing_depth }
+import ./crossing { crossing_of }
 
 // Whether each arm goes over one arm, and under a different one.
 pub spec fn are_woven(arms: [Arm]) -> Bool {
@@ -66,7 +66,9 @@ fn weaves(arms: [Arm], i: Int) -> Bool {
 // How one arm passes another. Two arms that cross twice can go both over and under.
 pub data Meeting { is_clear: Bool = true, goes_over: Bool = false, goes_under: Bool = false }
 
-// An arm that ends just where it meets another hasn't passed it. Both have to go on this far.
+// An arm that ends just where it meets another hasn't passed it. Both have to go on this far for
+// the crossing to count as an over and an under. One that falls short still has to be threaded, so
+// `all_crossings_show` and the threading steps don't leave it out.
 const overrun = mm
 
 pub fn meeting(a: Arm, b: Arm) -> Meeting {
@@ -91,14 +93,13 @@ fn passes_over(a: Panel, b: Panel, deepest: Int) -> Bool? {
   claim if result == true { covers(a, b) }
   claim if result == false { covers(b, a) }
 
-  depth = try crossing_depth(a, b)
-  if depth > deepest { return none }
-  (mine, theirs) = (a.at(depth), b.at(depth))
-  if not (mine.left < theirs.middle() < mine.right and theirs.left < mine.middle() < theirs.right) {
+  found = try crossing_of(a, b)
+  if found.depth() > deepest { return none }
+  if not found.upper.left < found.lower.middle() < found.upper.right {
     panic("the middle lines meet there to a few microns, and an arm is far wider")
   }
 
-  mine.height > theirs.height
+  found.first_is_upper
 }
 
 // Whether every crossing can be seen from above. The sheet's diagram is that view, and it's all
@@ -107,10 +108,8 @@ pub fn all_crossings_show(arms: [Arm]) -> Bool {
   panels = arms.flat_map(arm => copy arm.panels[..])
   for a in panels {
     for b in panels {
-      depth = crossing_depth(a, b) else continue
-      (mine, theirs) = (a.at(depth), b.at(depth))
-      top = if mine.height > theirs.height { mine } else { theirs }
-      if panels.any(other => hides_middle(other, top)) { return false }
+      found = crossing_of(a, b) else continue
+      if panels.any(other => hides_middle(other, found.upper)) { return false }
     }
   }
 
