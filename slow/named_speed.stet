@@ -2,6 +2,7 @@
 // The initials are BB, since B has the most corners.
 import /src/chord
 import /src/kit { Kit }
+import /src/model { Model }
 import /src/preview { preview }
 import /src/sheet { sheet }
 import /test/chord_book
@@ -14,10 +15,11 @@ fn main() -> u8 {
     held = chord.parse(entry.text) catch _ { panic("a named chord can be read") }
     for output in Output.all {
       start = Clock.monotonic()
+      model = Model(held, "BB")
       picture = match output {
-        :sheet => sheet(held, "BB")
-        :preview => preview(held, "BB")
-        :kit => Kit(held, "BB").pages(:a4).join("")
+        :sheet => sheet(model)
+        :preview => preview(model)
+        :kit => Kit(model).pages(:a4).join("")
       }
 
       taken = Clock.monotonic() - start

@@ -45,6 +45,9 @@ spec fn is_between(value: Int, from: Int, to: Int, part: Int, whole: Int) -> Boo
   (value - from) * whole <= (to - from) * part < (value - from + 1) * whole
 }
 
+// A mallet's stick meets its round head at a crease that's this far behind the head's center.
+pub const head_offset = 1900
+
 pub fn Arm.shoulder(self) -> Section { @panels[0].near }
 pub fn Arm.mallet(self) -> Section { @panels[2].far }
 pub fn Arm.length(self) -> Int { @panels.sum(panel => panel.length) }

@@ -2,7 +2,7 @@
 // printed them.
 import crc { crc32 }
 import server/scenarios
-import ./chord
+import /test/printer { model_for }
 import ./kit { Kit }
 import ./main { saved, with_tool }
 import ./page { Paper }
@@ -33,7 +33,7 @@ test "a kit stays as it was" {
     ("Ebm9", Paper.letter, "JM", 2117841105, 3527293486),
   )
   (words, paper, initials, guide_sum, pieces_sum) = kept
-  pages = Kit(chord.parse(words), initials).pages(paper)
+  pages = Kit(model_for(words, initials)).pages(paper)
   expect crc32(0, pages[0]) == guide_sum
   expect crc32(0, pages[1..].join("")) == pieces_sum
 }

@@ -1,11 +1,8 @@
-import ./chord
-import ./strips { strips }
-import ./weave
+import /test/printer { model_for }
 
 test "there's one gauge for each angle on the arms, whichever way they fold" {
   // These arms have both ▲20° and ▼20°, and no 50°.
-  held = chord.parse("Em7b5")
-  found = gauges(strips(weave.for_chord(held), held))
+  found = gauges(model_for("Em7b5").strips)
   expect found.map(gauge => gauge.degrees) == [20, 30, 40, 60, 70, 80]
 }
 

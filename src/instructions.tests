@@ -2,17 +2,16 @@
 import /test/light { torch_asked_for }
 import /test/paper
 import /test/picture
+import /test/printer { model_for, sheet_for }
 import /test/shapes { extent }
-import ./chord as chords
 import ./guide
 import ./kit { Kit }
-import ./sheet { sheet }
 import ./wall { Initials }
 
-fn guide_for(words: Str) -> Text { Kit(chords.parse(words)).pages(:a4)[0] }
+fn guide_for(words: Str) -> Text { Kit(model_for(words)).pages(:a4)[0] }
 
 test "the sheet and the guide ask for a small light, behind the middle of the wall" {
-  expect torch_asked_for(picture.groups(sheet(chords.parse("Am7"), "JM"))) == (35, 80)
+  expect torch_asked_for(picture.groups(sheet_for("Am7", "JM"))) == (35, 80)
   expect torch_asked_for(picture.groups(guide_for(each("Am7", "C")))) == (70, 160)
 }
 
@@ -46,7 +45,7 @@ const fallback_widening = 1.14
 
 test "the instructions fit between the margins and above the wall, in lettering of 2.7 mm" {
   initials: Initials? = each(none, "JM")
-  parts = picture.groups(sheet(chords.parse("C"), initials))
+  parts = picture.groups(sheet_for("C", initials))
   wall_top = extent(paper.build(parts)[0].outline()).0.y
   heading = parts.first_where(part => part.says(guide.title)) else panic("there's a heading")
 

@@ -2,9 +2,9 @@
 import markup
 import ./guide
 import ./measures { kit_scale, torch_distance, torch_height }
+import ./model { Model }
 import ./page { left, smallest_type, top }
 import ./plane { point }
-import ./strips { Strip }
 import ./svg { caption }
 import ./wall { Initials }
 
@@ -51,12 +51,12 @@ const line_height = 5.6
 // The diagram's smallest lettering is 2.5 mm on the sheet.
 const diagram_scale = smallest_type / 2.5
 
-pub fn kit_guide(strips: [Strip], steps: [Text], initials: Initials?) -> Html {
-  var art = svg.moved(numbered_instructions(initials), point(left, top + 6.0))
+pub fn kit_guide(model: Model, steps: [Text]) -> Html {
+  var art = svg.moved(numbered_instructions(model.initials), point(left, top + 6.0))
 
   // The legend grows as much as the pieces do, so that its dashes match theirs.
   art.add(svg.enlarged(guide.legend(), point(left, 127.0), F64(kit_scale)))
-  art.add(svg.enlarged(guide.diagram(strips), point(left + 19.0, 148.0), diagram_scale))
+  art.add(svg.enlarged(guide.diagram(model.strips), point(left + 19.0, 148.0), diagram_scale))
   art.add(svg.moved(step_list(steps), point(left, 222.0)))
   art
 }

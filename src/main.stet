@@ -3,6 +3,7 @@ import io
 import system
 import ./chord { Chord }
 import ./kit { Kit }
+import ./model { Model }
 import ./page { Paper }
 import ./preview { preview }
 import ./sheet { sheet }
@@ -61,20 +62,16 @@ fn main() -> u8 {
     return io.report(2, "marimba: {system.unquoted_line(e.message())}")
   }
 
+  model = Model(held, options.initials)
   if options.kit is some(folder) {
-    deliver_kit(Kit(held, options.initials), options.paper else :a4, folder.path()) catch e {
+    deliver_kit(Kit(model), options.paper else :a4, folder.path()) catch e {
       return io.report(1, "marimba: {e}")
     }
 
     return 0
   }
 
-  picture = if options.preview {
-    preview(held, options.initials)
-  } else {
-    sheet(held, options.initials)
-  }
-
+  picture = if options.preview { preview(model) } else { sheet(model) }
   io.save_or_print(options.out?.path(), add => add(picture)) catch e {
     return io.report(1, "marimba: {e}")
   }

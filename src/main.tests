@@ -2,6 +2,7 @@
 import server/scenarios { CommandResult, read_file, run_command, write_file }
 import /test/inspector { faults, faults_of }
 import /test/preview_inspector { mismatches }
+import /test/printer { model_for }
 
 pub fn with_tool(scene: fn()) { scenarios.run(main, autostart: false, scene) }
 
@@ -105,7 +106,7 @@ test "a new kit replaces every page of an old one, and leaves other files alone"
     expect run_command("Dm --kit kits/new").exit_code == 0
     write_file("kits/new/page-9.svg", "mine")
     expect run_command("D --kit kits/new {option}").exit_code == 0
-    for i, svg in Kit(chord.parse("D")).pages(paper) {
+    for i, svg in Kit(model_for("D")).pages(paper) {
       expect read_file("kits/new/page-{i + 1}.svg") == svg
     }
 
@@ -150,14 +151,14 @@ test "--initials cuts two letters in the sheet, from either case" with scenarios
 test "--initials works with a seed and a preview, and may repeat a letter" with scenarios {
   with_tool(() => {
     picture = saved("--seed 7 --initials ww --preview")
-    expect mismatches(picture, sheet(chord.from_seed(7), "WW"), 1.5).first_items(3) == []
+    expect mismatches(picture, sheet(Model(chord.from_seed(7), "WW")), 1.5).first_items(3) == []
   })
 }
 
 test "--initials works with a kit" with scenarios {
   with_tool(() => {
     expect run_command("D/F# --initials sT --kit kit --paper letter").exit_code == 0
-    for i, svg in Kit(chord.parse("D/F#"), "ST").pages(:letter) {
+    for i, svg in Kit(model_for("D/F#", "ST")).pages(:letter) {
       expect read_file("kit/page-{i + 1}.svg") == svg
     }
   })
@@ -181,10 +182,10 @@ test "if an option is given twice, the last one counts" with scenarios {
   with_tool(() => {
     expect run_command("--seed 8 -s 7 --initials J --initials JM -o first.svg --out last.svg")
       == CommandResult {}
-    expect read_file("last.svg") == sheet(chord.from_seed(7), "JM")
+    expect read_file("last.svg") == sheet(Model(chord.from_seed(7), "JM"))
     repeated = "--seed 8 -s 7 --kit first --kit last --paper a4 --paper letter"
     expect run_command(repeated).exit_code == 0
-    for i, svg in Kit(chord.from_seed(7)).pages(:letter) {
+    for i, svg in Kit(Model(chord.from_seed(7))).pages(:letter) {
       expect read_file("last/page-{i + 1}.svg") == svg
     }
 

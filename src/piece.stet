@@ -1,7 +1,7 @@
 // A piece of paper to cut out, with its marks. Its x runs right and its y down, seen from the
 // printed side. Every joint is made the same way: the back of a tab goes on a printed place.
 import markup
-import ./plane { Point, Polygon, center }
+import ./plane { Point, Polygon, bounds, center, heading }
 import ./svg { Ink, coordinates }
 
 // A mountain fold brings the crease toward you, and a valley fold takes it away.
@@ -51,7 +51,24 @@ pub fn flap(from: Point, to: Point, out: Point) -> Polygon {
   [from, from + out + taper, to + out - taper, to]
 }
 
-pub fn Piece.draw(self, angle_size: F64 = 2.0) -> Html {
+// The size of the angles that are printed by a piece's folds, unless it's given another.
+const usual_angle_size = 2.0
+
+// Draws the piece turned clockwise and enlarged, with the top left of its bounds at `corner`.
+pub fn Piece.placed(
+  self,
+  corner: Point,
+  degrees: F64,
+  scale: F64 = 1.0,
+  angle_size: F64 = usual_angle_size,
+) -> Html {
+  (low, _) = bounds(@outline.map(p => p.rotate(heading(degrees)) * scale))
+  var place = "translate({coordinates([corner - low])}) rotate({svg.number(degrees)})"
+  if scale != 1.0 { place.add(" scale({svg.number(scale)})") }
+  "<g id='{@name}' transform='{place}'>\n{@draw(angle_size)}</g>\n"
+}
+
+pub fn Piece.draw(self, angle_size: F64 = usual_angle_size) -> Html {
   var marks: Html = ""
   for shape in @artwork { marks.add(shape.draw()) }
   if @overlap is some(overlap) { marks.add(overlap.draw()) }

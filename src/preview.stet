@@ -3,19 +3,17 @@
 import markup
 import vectors { Vec3, vec3 }
 import ./arm { Panel, Section, mm }
-import ./chord { Chord }
 import ./ends { End }
 import ./guide
-import ./marimba { apron, lip, marimba }
+import ./marimba { apron, lip }
 import ./measures {
   marimba_back, marimba_front, marimba_height, marimba_width, torch_distance, torch_height,
 }
+import ./model { Model }
 import ./piece { Piece }
 import ./plane { Point, heading, point, rectangle }
-import ./strips { Strip, millimeters, strips }
+import ./strips { Strip, millimeters }
 import ./svg { coordinates, filled }
-import ./wall { Initials, wall }
-import ./weave
 
 type Spot = Vec3<F64>
 
@@ -39,13 +37,9 @@ fn cast(spot: Spot) -> Point {
   on_page(torch.mix(spot, torch.z / (torch.z - spot.z)))
 }
 
-pub fn preview(chord: Chord, initials: Initials? = none) -> Text {
-  woven = weave.for_chord(chord)
-  arms = strips(woven, chord)
-  backdrop = wall(woven.players, arms, initials)
-  instrument = marimba(woven.keyboard, arms)
-  near_end = End.left.panel()
-  far_end = End.right.panel()
+pub fn preview(model: Model) -> Text {
+  (arms, backdrop, instrument) = (model.strips, model.wall, model.marimba)
+  (near_end, far_end) = (model.left_end, model.right_end)
 
   var scene = Scene { art: filled(rectangle(0.0, 0.0, width, height), :black) }
   for piece in [backdrop, instrument, near_end, far_end] { scene.define(piece) }
@@ -69,8 +63,10 @@ pub fn preview(chord: Chord, initials: Initials? = none) -> Text {
   scene.show(instrument.name, top_tab.shape, p => vec3(0.0, p.y, top + p.x))
   scene.show(instrument.name, leg_tab.shape, p => vec3(0.0, front + p.x, on_front(p).z))
 
-  scene.art.add(svg.caption("{guide.title}: {chord.name}", point(12.0, height - 10.0), 5.0, :cream))
-  svg.document("{guide.title}: {chord.name}", width, height, scene.art)
+  scene.art.add(
+    svg.caption("{guide.title}: {model.chord.name}", point(12.0, height - 10.0), 5.0, :cream)
+  )
+  svg.document("{guide.title}: {model.chord.name}", width, height, scene.art)
 }
 
 // Folds down a point on the front of the marimba's piece.

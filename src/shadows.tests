@@ -3,13 +3,12 @@ import vectors { vec3 }
 import /test/light { chests_by_rays, figures, table_y, torch }
 import /test/paper
 import /test/picture
+import /test/printer { model_for, sheet_for }
 import /test/rays { Model }
-import ./chord as chords
 import ./sheet { sheet }
-import ./weave
 
 test "the torch's light gets through the middle of every face" {
-  svg = sheet(chords.parse(each("Bb Db Eb E G Ab", "Dbm7")))
+  svg = sheet_for(each("Bb Db Eb E G Ab", "Dbm7"))
   model = Model(paper.build(picture.groups(svg)))
   wall = model.pieces[0]
   lamp = torch(svg, wall)
@@ -21,14 +20,14 @@ test "the torch's light gets through the middle of every face" {
 }
 
 test "the torch lights at least half of every chest" {
-  svg = sheet(chords.parse(each("C", "F#m", "Cm/G", "C Eb", "C Db D Eb E F F# G")))
+  svg = sheet_for(each("C", "F#m", "Cm/G", "C Eb", "C Db D Eb E F F# G"))
   expect chests_by_rays(svg).filter(share => share < 0.5) == []
 }
 
 // If it found too little, a chord whose chests are 55% lit could lose the sheet that it's had.
 test "the program finds a little less light on a chest than the inspector does" {
-  held = chords.parse(each("C", "Cm/G", "Dm", "Ab", "C# C", "B C D E F G A Eb"))
-  (woven, svg) = (weave.for_chord(held), sheet(held))
+  planned = model_for(each("C", "Cm/G", "Dm", "Ab", "C# C", "B C D E F G A Eb"))
+  (woven, svg) = (planned.weave, sheet(planned))
   model = Model(paper.build(picture.groups(svg)))
   for i, figure in figures(model, torch(svg, model.pieces[0])) {
     found = lit_share(woven.players[i].chest(), woven.arms)

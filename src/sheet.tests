@@ -2,7 +2,7 @@
 import /test/inspector { faults, faults_of }
 import /test/paper
 import /test/picture
-import ./chord as chords
+import /test/printer { sheet_for }
 
 test "the sheet folds into a model that keeps every rule" {
   (text, notes) = each(
@@ -23,11 +23,11 @@ test "the sheet folds into a model that keeps every rule" {
     ("Bb F#", "B♭ F♯"),  // Two arms used to cross right under a third.
     ("Cb B# E#", "B C F"),
   )
-  expect faults_of(sheet(chords.parse(text)), notes) == []
+  expect faults_of(sheet_for(text), notes) == []
 }
 
 test "a mallet's stick isn't drawn as a line to cut along" {
-  sheet_groups = picture.groups(sheet(chords.parse("Ebm7")))
+  sheet_groups = picture.groups(sheet_for("Ebm7"))
   for i, arm in paper.build(sheet_groups) {
     if not arm.name.starts_with("arm") { continue }
     (wrist, neck) = (arm.creases[2], arm.creases[3])
@@ -38,12 +38,12 @@ test "a mallet's stick isn't drawn as a line to cut along" {
 
 test "a sheet with initials keeps every rule" {
   initials = each("JM", "WW", "BQ")
-  expect faults(sheet(chords.parse("Am7"), initials), ["A", "C", "E", "G"], initials) == []
+  expect faults(sheet_for("Am7", initials), ["A", "C", "E", "G"], initials) == []
 }
 
 test "initials add their holes and reword one instruction, and change nothing else" {
-  held = chords.parse(each("Am7", "C# C"))
-  (plain, lettered) = (sheet(held), sheet(held, "JO"))
+  words = each("Am7", "C# C")
+  (plain, lettered) = (sheet_for(words), sheet_for(words, "JO"))
   old_lines =
     plain.replace("four white players", "white players and letters").lines().map(line => "{line}")
   added = lettered.lines().filter(line => not old_lines.has(line))

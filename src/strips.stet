@@ -1,21 +1,12 @@
 // The arms as pieces. A strip's x is the model's, and its y runs from the shoulder's crease along
 // the arm. Its outline and its creases come straight from the Arm that was checked.
-import ./arm { Arm, Section, mm }
-import ./chord { Chord }
+import ./arm { Arm, Section, head_offset, mm }
 import ./piece { Direction, Fold, Paint, Patch, Piece, flap, paint }
 import ./plane { Point, Polygon, center, diamond, heading, point }
 import ./svg { Ink }
-import ./weave { Weave, head_offset }
 
 // `number` counts from 1 at the audience's left, and `note` names the key.
 pub data Strip { arm: Arm, number: Int, note: Text, ink: Ink }
-
-pub fn strips(weave: Weave, chord: Chord) -> List<Strip> {
-  inks: [Ink; 8] = [:orange, :sky, :lime, :rose, :turquoise, :coral, :lilac, :yellow]
-  List.filled_by(8, i => {
-    Strip { arm: weave.arms[i], number: i + 1, note: weave.keys[i].name_in(chord), ink: inks[i] }
-  })
-}
 
 pub fn millimeters(microns: Int) -> F64 { F64(microns) / F64(mm) }
 

@@ -1,8 +1,6 @@
 import server/scenarios { CommandResult, run_command }
-import ./chord
+import /test/printer { model_for }
 import ./main { with_tool }
-import ./strips { strips }
-import ./weave
 
 // Each paragraph has a comment, one or more commands, and the steps that each of those prints.
 const known_steps: [u8] = embed "../test/known_steps.txt"
@@ -20,10 +18,7 @@ test "the command prints the known steps" with scenarios {
   })
 }
 
-fn lines_for(words: Str) -> List<Text> {
-  held = chord.parse(words)
-  threading_steps(strips(weave.for_chord(held), held))
-}
+fn lines_for(words: Str) -> List<Text> { threading_steps(model_for(words).strips) }
 
 // Returns the words for each crossing of two arms, in the line of whichever is glued later.
 fn moves_between(lines: [Text], a: Int, b: Int) -> List<Text> {

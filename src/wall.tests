@@ -1,11 +1,9 @@
 import /test/initials { are_in_place, can_be_cut, read_initials }
 import /test/paper { Cutout, read_piece }
 import /test/picture { Group }
-import ./chord
+import /test/printer { model_for }
 import ./players { Role }
-import ./strips { strips }
 import ./svg
-import ./weave
 
 fn printed(piece: Piece) -> (Cutout, Group) {
   group = picture.groups(svg.document("", 0.0, 0.0, "<g id='wall'>\n{piece.draw()}</g>\n"))[0]
@@ -16,16 +14,15 @@ fn printed(piece: Piece) -> (Cutout, Group) {
 const every_lean: List<Text> = ["C", "D", "E", "G7"]
 
 test "the chords that the letters are tried with have each player in each lean" {
-  seen = every_lean.flat_map(name => copy weave.for_chord(chord.parse(name)).players)
+  seen = every_lean.flat_map(name => copy model_for(name).weave.players)
   expect Set.of(seen.map(player => (Int(player.role), player.lean))).size == 12
 }
 
 test "every letter fits in both places, however the players lean" {
-  held = chord.parse(each(every_lean))
-  woven = weave.for_chord(held)
+  model = model_for(each(every_lean))
   for i in 0..26 {
     initials = "{Char(u8('A' + i))}{Char(u8('Z' - i))}"
-    (cutout, group) = printed(wall(woven.players, strips(woven, held), initials))
+    (cutout, group) = printed(wall(model.weave.players, model.strips, initials))
     expect read_initials(cutout) == initials
     expect are_in_place(cutout) and can_be_cut(cutout, group)
   }

@@ -1,7 +1,7 @@
 // Decides which arm takes which key, and how each one bends. A random search proposes weaves, and
 // `Weave.of` accepts only one that can be built. The search is seeded by the chord alone.
 import random
-import ./arm { Arm, Joint, Section, are_clear, mm, never_touch }
+import ./arm { Arm, Joint, Section, are_clear, head_offset, mm, never_touch }
 import ./chord { Chord }
 import ./keyboard { Key, Keyboard, plays, plays_in_any_order, share_out }
 import ./measures { marimba_height }
@@ -151,8 +151,6 @@ fn swaps(ends: [Int], i: Int) -> Int {
   ends[..i].count(x => x > ends[i]) + ends[i + 1..].count(x => x < ends[i])
 }
 
-// A mallet's stick meets its round head at a crease that's this far behind the head's center.
-pub const head_offset = 1900
 const stick_width = 3600
 
 // The sheet has room for this much between a strip's end creases.

@@ -1,6 +1,5 @@
 // These tests spoil a sheet in one way or another, and check that the inspector notices.
-import /src/chord as chords
-import /src/sheet { sheet }
+import ./printer { sheet_for }
 
 pub fn faults_of(svg: Str, notes: Str) -> List<Fault> {
   faults(svg, notes.words().map(note => "{note}"))
@@ -12,7 +11,7 @@ fn first_replaced(svg: Str, from: Str, to: Str) -> Text {
 }
 
 test "the inspector notices a sheet that's wrong" {
-  svg = sheet(chords.parse("C"))
+  svg = sheet_for("C")
   c_major = "C E G"
   expect faults_of(svg, "C E♭ G") == [:wrong_notes]
   expect faults_of(svg, "E C G") == [:wrong_notes]
@@ -27,7 +26,7 @@ test "the inspector notices a sheet that's wrong" {
 }
 
 test "the inspector notices arms that pass through each other" {
-  svg = sheet(chords.parse("C"))
+  svg = sheet_for("C")
   (before, some(rest)) = svg.cut_text("<g id='arm-1'") else panic("there's an arm")
   (first_arm, _) = rest.cut_text("</g>")
   doubled = before + "<g id='arm-9'" + first_arm + "</g>\n<g id='arm-1'" + rest
@@ -35,7 +34,7 @@ test "the inspector notices arms that pass through each other" {
 }
 
 test "the inspector notices a key that's labeled with the wrong octave or spelling" {
-  svg = sheet(chords.parse("D"))
+  svg = sheet_for("D")
   expect faults_of(svg.replace(">D2<", ">D1<"), "D F♯ A") == [:wrong_notes]
   expect faults_of(svg.replace(">F♯", ">G♭"), "D F♯ A") == [:wrong_notes]
 }
@@ -47,7 +46,7 @@ fn with_first_cut(svg: Str, points: Str) -> Text {
 }
 
 test "the inspector notices an arm that isn't on a shoulder" {
-  square = with_first_cut(sheet(chords.parse("C")), "16,-10 28,-10 28,-75 16,-75")
+  square = with_first_cut(sheet_for("C"), "16,-10 28,-10 28,-75 16,-75")
 
   // With no shoulders, the hole has no head or chest for the torch to light either.
   expect faults_of(square, "C E G") == [:arm_is_off_its_shoulder, :light_is_blocked]
@@ -58,7 +57,7 @@ fn swapped(svg: Str, a: Str, b: Str) -> Text {
 }
 
 test "the inspector folds by the dashes and the legend that a person sees" {
-  svg = sheet(chords.parse("C"))
+  svg = sheet_for("C")
   (mountain, valley) = ("dasharray='1.6 0.5 0.3 0.5'", "dasharray='0.5 0.5'")
   for wrong in [svg.replace(valley, mountain), swapped(svg, "▲ mountain", "▼ valley")] {
     found = faults_of(wrong, "C E G")
@@ -76,7 +75,7 @@ test "the inspector folds by the dashes and the legend that a person sees" {
 }
 
 test "the inspector cuts along the lines that a person sees" {
-  svg = sheet(chords.parse("C"))
+  svg = sheet_for("C")
   for wrong in [
     first_replaced(svg, "fill='none' stroke='#1c1230'", "fill='none' stroke='#ffffff'"),
     first_replaced(svg, "stroke-width='0.2'", "stroke-width='0.01'"),
@@ -88,7 +87,7 @@ test "the inspector cuts along the lines that a person sees" {
 }
 
 test "the inspector notices a label that can't be read" {
-  svg = sheet(chords.parse("C"))
+  svg = sheet_for("C")
   blot = "<polygon points='-4,-26 -1,-26 -1,-22 -4,-22' fill='#c4c1cc'/>"
   for wrong in [
     first_replaced(svg, "fill='#1c1230'>P<", "fill='#c4c1cc'>P<"),
@@ -99,7 +98,7 @@ test "the inspector notices a label that can't be read" {
 }
 
 test "the inspector notices a diagram that isn't the model" {
-  svg = sheet(chords.parse("C"))
+  svg = sheet_for("C")
   (before, some(rest)) = svg.cut_text(">above</text>\n") else panic("there's a diagram")
   (diagram, some(after)) = rest.cut_text("</g>") else panic("it ends")
 
@@ -116,25 +115,25 @@ test "the inspector notices a diagram that isn't the model" {
 }
 
 test "the inspector notices an arm that shades a player" {
-  svg = sheet(chords.parse("C"))
+  svg = sheet_for("C")
   (before, some(rest)) = svg.cut_text("<g id='arm-1'") else panic("there's an arm")
   cape = with_first_cut(rest, "0,0 178,0 178,60 0,60")
   expect faults_of("{before}<g id='arm-1'{cape}", "C E G").has(:light_is_blocked)
 }
 
 test "the inspector notices a torch that's too low or too near" {
-  svg = sheet(chords.parse("C"))
+  svg = sheet_for("C")
   expect faults_of(svg.replace("35 cm up", "15 cm up"), "C E G") == [:light_is_blocked]
   expect faults_of(svg.replace("80 cm behind", "40 cm behind"), "C E G") == [:light_is_blocked]
 }
 
 test "the inspector notices instructions that leave the torch's size or side to a guess" {
-  svg = sheet(chords.parse("C"))
+  svg = sheet_for("C")
   expect faults_of(svg.replace(each("small ", "&#39;s middle"), ""), "C E G") == [:torch_is_vague]
 }
 
 test "the inspector notices initials that are wrong" {
-  svg = sheet(chords.parse("C"), "JM")
+  svg = sheet_for("C", "JM")
   notes: List<Text> = ["C", "E", "G"]
   for asked in ["MJ", "JN", ""] { expect faults(svg, notes, asked) == [:wrong_initials] }
   expect faults(svg.replace(" and letters", ""), notes, "JM") == [:cut_marks_mislead]

@@ -1,7 +1,5 @@
 // These tests spoil a kit in one way or another, and check that the inspector notices.
-import /src/chord as chords
-import /src/sheet { sheet }
-import ./printer { printout }
+import ./printer { printout, sheet_for }
 
 // Returns the faults once `from` is replaced on the page with this number.
 fn faults_with(kit: Printout, number: Int, from: Str, to: Str) -> List<Fault> {
@@ -84,6 +82,6 @@ test "the inspector notices steps or a guide that would mislead" {
 
 test "the inspector notices a kit whose initials aren't the sheet's" {
   kit = printout("C", initials: "JM")
-  expect faults(Printout { ..kit, sheet: sheet(chords.parse("C"), "JN") }).has(:shape_differs)
+  expect faults(Printout { ..kit, sheet: sheet_for("C", "JN") }).has(:shape_differs)
   expect faults_with(kit, 1, "white letters", "white players") == [:guide_misleads]
 }

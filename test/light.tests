@@ -1,7 +1,6 @@
-import /src/chord as chords
-import /src/sheet { sheet }
 import ./paper
 import ./picture
+import ./printer { sheet_for }
 
 // Returns how much of each chest is lit, by following a ray through every 0.2 mm of it.
 pub fn chests_by_rays(svg: Str) -> List<F64> {
@@ -20,7 +19,7 @@ pub fn chests_by_rays(svg: Str) -> List<F64> {
 }
 
 test "the inspector's areas agree with its rays" {
-  svg = sheet(chords.parse(each("C", "Cm/G", "Dm")))
+  svg = sheet_for(each("C", "Cm/G", "Dm"))
   model = Model(paper.build(picture.groups(svg)))
   by_rays = chests_by_rays(svg)
   for i, figure in figures(model, torch(svg, model.pieces[0])) {

@@ -1,12 +1,11 @@
 // Inspects the sheets for many chords, and checks that no two of them have the same weave.
 import cores
-import /src/chord
-import /src/sheet { sheet }
 import /src/wall { Initials }
 import ./chord_book { Entry }
 import ./inspector
 import ./paper
 import ./picture
+import ./printer { sheet_for }
 
 data Finding { faults: List<inspector.Fault>, weave: Text }
 
@@ -43,8 +42,7 @@ pub fn initials_for(place: Int) -> Text? {
 }
 
 fn inspect(entry: Entry, initials: Initials?) -> Finding {
-  held = chord.parse(entry.text) catch _ { panic("the survey's chords can be read") }
-  svg = sheet(held, initials)
+  svg = sheet_for(entry.text, initials)
   Finding { faults: inspector.faults(svg, entry.keys, initials else ""), weave: joints(svg) }
 }
 
