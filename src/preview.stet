@@ -11,9 +11,9 @@ import ./measures {
 }
 import ./model { Model }
 import ./piece { Piece }
-import ./plane { Point, heading, point, rectangle }
+import ./plane { Point, Polygon, heading, point, rectangle }
 import ./strips { Strip, millimeters }
-import ./svg { coordinates, filled }
+import ./svg { Ink, coordinates, filled }
 
 type Spot = Vec3<F64>
 
@@ -37,53 +37,74 @@ fn cast(spot: Spot) -> Point {
   on_page(torch.mix(spot, torch.z / (torch.z - spot.z)))
 }
 
-pub fn preview(model: Model) -> Text {
-  (arms, backdrop, instrument) = (model.strips, model.wall, model.marimba)
-  (near_end, far_end) = (model.left_end, model.right_end)
+// Each of these takes a point on one face of a flat piece, and returns where that is in the room.
+fn on_wall(p: Point) -> Spot { vec3(p.x, 0.0, -p.y) }
+fn on_lip(p: Point) -> Spot { vec3(p.x, back, top - back + p.y) }
+fn on_keys(p: Point) -> Spot { vec3(p.x, p.y, top) }
+fn on_front(p: Point) -> Spot { vec3(p.x, front, top + front - p.y) }
+fn on_end(end: End, p: Point) -> Spot { vec3(F64(end.x), -end.outward * p.x, -p.y) }
 
+// These do the same for the tab that holds an end to the wall, and for the marimba's two tabs on
+// the left end.
+fn on_end_tab(end: End, p: Point) -> Spot { on_wall(point(F64(end.x) + p.x, p.y)) }
+fn on_top_tab(p: Point) -> Spot { vec3(0.0, p.y, top + p.x) }
+fn on_leg_tab(p: Point) -> Spot { vec3(0.0, front + p.x, on_front(p).z) }
+
+pub fn preview(model: Model) -> Text {
   var scene = Scene { art: filled(rectangle(0.0, 0.0, width, height), :black) }
-  for piece in [backdrop, instrument, near_end, far_end] { scene.define(piece) }
-  for strip in arms { scene.define(strip.piece()) }
-  scene.art.add(light_on_table(backdrop, arms))
+  for piece in [model.wall, model.marimba, model.left_end, model.right_end] { scene.define(piece) }
+  for strip in model.strips { scene.define(strip.piece()) }
+  scene.art.add(light_on_table(model.wall, model.strips))
 
   // The rest is painted from back to front.
-  scene.show(backdrop.name, backdrop.outline, p => vec3(p.x, 0.0, -p.y))
-  for hole in backdrop.holes {
-    scene.art.add(filled(hole.map(p => on_page(vec3(p.x, 0.0, -p.y))), :cream))
-  }
+  scene.show_wall(model.wall)
+  scene.show_behind_marimba(model.left_end, model.right_end)
+  scene.show_marimba(model.marimba)
+  scene.show_arms(model.strips)
+  scene.show_left_side(model.left_end, model.marimba)
 
-  scene.show(far_end.name, far_end.tabs[0].shape, p => vec3(right + p.x, 0.0, -p.y))
-  scene.art.add(filled(End.right.body().map(p => on_page(vec3(right, -p.x, -p.y))), :gray))
-  scene.show(near_end.name, near_end.tabs[0].shape, p => vec3(p.x, 0.0, -p.y))
-  scene.show(instrument.name, rectangle(0.0, back, right, front), p => vec3(p.x, p.y, top))
-  scene.show(instrument.name, rectangle(0.0, front, right, front + top), on_front)
-  scene.show_arms(arms)
-  scene.show(near_end.name, End.left.body(), p => vec3(0.0, p.x, -p.y))
-  [top_tab, leg_tab] = End.left.marimba_tabs()
-  scene.show(instrument.name, top_tab.shape, p => vec3(0.0, p.y, top + p.x))
-  scene.show(instrument.name, leg_tab.shape, p => vec3(0.0, front + p.x, on_front(p).z))
-
-  scene.art.add(
-    svg.caption("{guide.title}: {model.chord.name}", point(12.0, height - 10.0), 5.0, :cream)
-  )
-  svg.document("{guide.title}: {model.chord.name}", width, height, scene.art)
+  title = "{guide.title}: {model.chord.name}"
+  scene.art.add(svg.caption(title, point(12.0, height - 10.0), 5.0, :cream))
+  svg.document(title, width, height, scene.art)
 }
 
-// Folds down a point on the front of the marimba's piece.
-fn on_front(p: Point) -> Spot { vec3(p.x, front, top + front - p.y) }
+// The torch shows through every hole.
+fn Scene.show_wall(edit self, wall: Piece) {
+  @show(wall.name, wall.outline, on_wall)
+  for hole in wall.holes { @fill(hole.map(on_wall), :cream) }
+}
+
+// Draws the ends' tabs on the wall, and the back of the right end, which has no print.
+fn Scene.show_behind_marimba(edit self, left_end: Piece, right_end: Piece) {
+  @show(right_end.name, right_end.tabs[0].shape, p => on_end_tab(:right, p))
+  @fill(End.right.body().map(p => on_end(:right, p)), :gray)
+  @show(left_end.name, left_end.tabs[0].shape, p => on_end_tab(:left, p))
+}
+
+fn Scene.show_marimba(edit self, marimba: Piece) {
+  @show(marimba.name, keyboard(), on_keys)
+  @show(marimba.name, rectangle(0.0, front, right, front + top), on_front)
+}
+
+fn keyboard() -> Polygon { rectangle(0.0, back, right, front) }
+
+// Draws the left end, and the marimba's tabs that are glued on it.
+fn Scene.show_left_side(edit self, left_end: Piece, marimba: Piece) {
+  @show(left_end.name, End.left.body(), p => on_end(:left, p))
+  [top_tab, leg_tab] = End.left.marimba_tabs()
+  @show(marimba.name, top_tab.shape, on_top_tab)
+  @show(marimba.name, leg_tab.shape, on_leg_tab)
+}
 
 // Draws the light from each hole, and then the shadows of the marimba and the arms across it.
-fn light_on_table(backdrop: Piece, arms: [Strip]) -> Html {
+fn light_on_table(wall: Piece, arms: [Strip]) -> Html {
   var art: Html = ""
-  for hole in backdrop.holes {
-    art.add(filled(hole.map(p => cast(vec3(p.x, 0.0, -p.y))), :glow))
-  }
+  for hole in wall.holes { art.add(filled(hole.map(p => cast(on_wall(p))), :glow)) }
 
   // The keyboard's shadow has an outline, so no light shows where its neighbors meet it.
-  keyboard = rectangle(0.0, back, right, front)
-  art.add(svg.outlined(keyboard.map(p => cast(vec3(p.x, p.y, top))), :black, :black))
+  art.add(svg.outlined(keyboard().map(p => cast(on_keys(p))), :black, :black))
   art.add(filled(apron().map(p => cast(on_front(p))), :black))
-  art.add(filled(lip().map(p => cast(vec3(p.x, back, top - back + p.y))), :black))
+  art.add(filled(lip().map(p => cast(on_lip(p))), :black))
   for strip in arms {
     for panel in strip.arm.panels {
       corners = [
@@ -111,6 +132,8 @@ fn Scene.define(edit self, piece: Piece) {
   @art.add("<defs><g id='piece-{@names.size}'>\n{piece.draw()}</g></defs>\n")
   @names.push(piece.name)
 }
+
+fn Scene.fill(edit self, corners: [Spot], ink: Ink) { @art.add(filled(corners.map(on_page), ink)) }
 
 // Draws the part of a piece that's inside `shape`. `place` says where that flat face is in the
 // room.
@@ -141,8 +164,8 @@ fn Scene.show_arms(edit self, arms: [Strip]) {
   for i, piece in pieces {
     shoulder = millimeters(arms[i].arm.shoulder().height)
     mallet = millimeters(arms[i].arm.mallet().depth - arms[i].arm.length())
-    @show(piece.name, piece.tabs[0].shape, p => vec3(p.x, 0.0, shoulder - p.y))
-    @show(piece.name, piece.tabs[1].shape, p => vec3(p.x, mallet + p.y, top))
+    @show(piece.name, piece.tabs[0].shape, p => on_wall(point(p.x, p.y - shoulder)))
+    @show(piece.name, piece.tabs[1].shape, p => on_keys(point(p.x, mallet + p.y)))
   }
 
   for depth in 0..marimba_front * mm by slice_depth {
