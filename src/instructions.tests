@@ -4,9 +4,8 @@ import /test/paper
 import /test/picture
 import /test/printer { model_for, sheet_for }
 import /test/shapes { extent }
-import ./guide
 import ./kit { Kit }
-import ./wall { Initials }
+import ./title { program_title }
 
 fn guide_for(words: Str) -> Text { Kit(model_for(words)).pages(:a4)[0] }
 
@@ -47,11 +46,11 @@ test "the instructions fit between the margins and above the wall, in lettering 
   initials: Initials? = each(none, "JM")
   parts = picture.groups(sheet_for("C", initials))
   wall_top = extent(paper.build(parts)[0].outline()).0.y
-  heading = parts.first_where(part => part.says(guide.title)) else panic("there's a heading")
+  header = parts.first_where(part => part.says(program_title)) else panic("there's a header")
 
   // The title and the chord's name come first.
-  expect heading.marks.size > 2
-  for line in heading.marks[2..] {
+  expect header.marks.size > 2
+  for line in header.marks[2..] {
     (start, size) = (line.points[0], picture.measure(line.element, "font-size"))
     letters = line.words().replace("&#39;", "'").char_list()
     end = start.x + fallback_widening * size * letters.sum(helvetica_width)

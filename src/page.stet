@@ -2,9 +2,9 @@
 // papers have, and keeps 8 mm from the edges of that.
 import markup
 import ./chord { Chord }
-import ./guide
 import ./plane { point, rectangle }
 import ./svg { caption, filled }
+import ./title { program_title, title_for }
 
 pub table Paper | width: F64 | height: F64 {
   a4            | 210.0      | 297.0
@@ -24,7 +24,7 @@ const bar_length = 50.0
 pub fn page(chord: Chord, number: Int, count: Int, body: Html, paper: Paper) -> Text {
   numbering = "page {number} of {count}"
   var art = caption(short_name(chord), point(left, 14.5), name_size, :pink)
-  art.add(caption("{guide.title}, {numbering}", point(left, 22.0), smallest_type))
+  art.add(caption("{program_title}, {numbering}", point(left, 22.0), smallest_type))
 
   bar_left = right - bar_length
   art.add(filled(rectangle(bar_left, 19.0, right, 22.0), :slate))
@@ -32,7 +32,7 @@ pub fn page(chord: Chord, number: Int, count: Int, body: Html, paper: Paper) -> 
 
   background = filled(rectangle(0.0, 0.0, paper.width, paper.height), :white)
   svg.document(
-    "{guide.title}: {chord.name}, {numbering}",
+    "{title_for(chord)}, {numbering}",
     paper.width,
     paper.height,
     "{background}{svg.moved(art, point(0.0, 0.0))}{body}",

@@ -4,7 +4,6 @@ import markup
 import vectors { Vec3, vec3 }
 import ./arm { Panel, Section, mm }
 import ./ends { End }
-import ./guide
 import ./marimba { apron, lip }
 import ./measures {
   marimba_back, marimba_front, marimba_height, marimba_width, torch_distance, torch_height,
@@ -14,6 +13,7 @@ import ./piece { Piece }
 import ./plane { Point, Polygon, heading, point, rectangle }
 import ./strips { Strip, millimeters }
 import ./svg { Ink, coordinates, filled }
+import ./title { title_for }
 
 type Spot = Vec3<F64>
 
@@ -63,7 +63,7 @@ pub fn preview(model: Model) -> Text {
   scene.show_arms(model.strips)
   scene.show_left_side(model.left_end, model.marimba)
 
-  title = "{guide.title}: {model.chord.name}"
+  title = title_for(model.chord)
   scene.art.add(svg.caption(title, point(12.0, height - 10.0), 5.0, :cream))
   svg.document(title, width, height, scene.art)
 }

@@ -1,59 +1,22 @@
-// The words and the diagram that tell the reader how to build the model.
+// The "From above" diagram, which shows how to thread the arms, on the sheet and in a kit's guide.
 import markup
 import ./arm { Section, mm }
-import ./chord { Chord }
-import ./measures { marimba_front, torch_distance, torch_height }
-import ./piece { Direction, Fold }
+import ./measures { marimba_front }
 import ./plane { Point, point, rectangle }
 import ./strips { Strip, millimeters }
 import ./svg { caption, filled, label }
-import ./wall { Initials }
-
-pub const title = "The Players Who Stayed Late"
-
-fn steps(initials: Initials?) -> List<Text> {
-  holes = if initials is none { "four white players" } else { "white players and letters" }
-  [
-    "1. Print on thin card. Cut along the solid black lines, and cut the {holes} out of the wall. Score and fold every dashed line.",
-    "2. Glue the back of each tab to the gray place with the same label. Begin with Q, R, Y and Z, then P and X, and then shoulders 1 to 8.",
-    "3. Thread the arms as in the diagram. Glue each mallet to its note. In the dark, hold a small light {torch_height / 10} cm up, {torch_distance / 10} cm behind the wall's middle.",
-  ]
-}
-
-// This is drawn from the origin, and is 190 mm wide.
-pub fn heading(chord: Chord, initials: Initials?) -> Html {
-  var art = caption(title, point(0.0, 0.0), 5.5)
-  art.add(caption(chord.name, point(190.0, 0.0), name_size(chord.name), :pink, anchor: "end"))
-  for row, step in steps(initials) {
-    art.add(caption(step, point(0.0, 4.8 + 3.4 * F64(row)), 2.7))
-  }
-
-  art
-}
-
-// A long name is set smaller, to keep it off the title.
-fn name_size(name: Str) -> F64 { min(5.5, 130.0 / F64(name.char_count())) }
-
-pub fn legend() -> Html {
-  var art: Html = ""
-  for column, direction in Direction.all {
-    x = 38.0 * F64(column)
-    art.add(Fold { from: point(x, -0.9), to: point(x + 8.0, -0.9), direction }.draw())
-    art.add(caption("{direction.sign} {direction.name} fold", point(x + 9.5, 0.0), 2.5))
-  }
-
-  art.add(caption("Angles are from flat. The frame's folds are all square.", point(0.0, 3.8), 2.5))
-  art
-}
 
 const scale = 0.56
+
+// No lettering in the diagram is smaller than this, and a kit's guide relies on that.
+pub const caption_size = 2.5
 
 fn from_above(x: Int, depth: Int) -> Point { point(millimeters(x), millimeters(depth)) * scale }
 
 // Draws the weave from above, with the wall along the x axis.
 pub fn diagram(strips: [Strip]) -> Html {
-  var art = caption("From", point(-11.0, 2.0), 2.5)
-  art.add(caption("above", point(-11.0, 5.0), 2.5))
+  var art = caption("From", point(-11.0, 2.0), caption_size)
+  art.add(caption("above", point(-11.0, 5.0), caption_size))
   for strip in strips {
     art.add(svg.outlined(strip.key_place().shape.map(p => p * scale), strip.ink, :slate))
   }
@@ -98,10 +61,15 @@ fn slice(strip: Strip, depth: Int) -> Slice? {
   }
 }
 
+// A slice that's drawn again paints a little outside its own box. It has gray edges, and it starts
+// further back, where a slanted arm is further to one side. So slices this near count as
+// overlapping, and the higher is drawn last. The figure is only a generous margin, but it decides
+// which slices are drawn, so changing it changes the sheets.
+const overlap_margin = 1500
+
 fn overlap(a: Slice, b: Slice) -> Bool {
-  reach = 1500
-  min(a.near.left, a.far.left) - reach < max(b.near.right, b.far.right)
-    and min(b.near.left, b.far.left) - reach < max(a.near.right, a.far.right)
+  min(a.near.left, a.far.left) - overlap_margin < max(b.near.right, b.far.right)
+    and min(b.near.left, b.far.left) - overlap_margin < max(a.near.right, a.far.right)
 }
 
 // Draws the part of an arm that's between two depths, with gray edges.
