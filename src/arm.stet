@@ -64,8 +64,8 @@ pub fn Arm.new(shoulder: Section, elbow: Joint, wrist: Joint, mallet: Section) -
   upper = distance(shoulder.joint(), elbow)
   fore = distance(elbow, wrist)
   stick = distance(wrist, mallet.joint())
-  at_elbow = crease(shoulder, mallet, elbow, upper, upper + fore + stick)
-  at_wrist = crease(shoulder, mallet, wrist, upper + fore, upper + fore + stick)
+  at_elbow = section_at_joint(shoulder, mallet, elbow, upper, upper + fore + stick)
+  at_wrist = section_at_joint(shoulder, mallet, wrist, upper + fore, upper + fore + stick)
   Arm {
     panels: [
       Panel { near: shoulder, far: at_elbow, length: upper },
@@ -84,7 +84,13 @@ fn distance(a: Joint, b: Joint) -> Int {
 }
 
 // Gives a joint the x at which the flat strip has straight edges, which are easy to cut.
-fn crease(shoulder: Section, mallet: Section, joint: Joint, along: Int, length: Int) -> Section {
+fn section_at_joint(
+  shoulder: Section,
+  mallet: Section,
+  joint: Joint,
+  along: Int,
+  length: Int,
+) -> Section {
   Section {
     left: between(shoulder.left, mallet.left, along, length),
     right: between(shoulder.right, mallet.right, along, length),

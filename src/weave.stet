@@ -168,9 +168,9 @@ spec fn all_reach(arms: [Arm], shoulder: Shoulder, keyboard: Keyboard, key: Key)
 fn poses(shoulder: Shoulder, keyboard: Keyboard, key: Key, heads: [Span]) -> List<Arm> {
   claim all_reach(result, shoulder, keyboard, key)
 
-  start = crease(shoulder.x * mm, shoulder_width * mm, 0, shoulder.height * mm)
+  start = centered_section(shoulder.x * mm, shoulder_width * mm, 0, shoulder.height * mm)
   depth = key.strike_depth() * mm - head_offset
-  end = crease(keyboard.x(key) * mm, stick_width, depth, marimba_height * mm)
+  end = centered_section(keyboard.x(key) * mm, stick_width, depth, marimba_height * mm)
 
   var arms = List<Arm>()
   for upper in 0..=60 by 10 {
@@ -213,6 +213,6 @@ fn slope(degrees: Int) -> F64 { F64(degrees).to_radians().tan() }
 
 fn microns(length: F64) -> Int { length.round().to_int() else panic("the length is finite") }
 
-fn crease(x: Int, width: Int, depth: Int, height: Int) -> Section {
+fn centered_section(x: Int, width: Int, depth: Int, height: Int) -> Section {
   Section { left: x - width / 2, right: x + width / 2, depth, height }
 }
