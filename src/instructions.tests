@@ -1,6 +1,6 @@
 // These tests read what the sheet and a kit's guide tell the builder.
 import /test/light { torch_asked_for }
-import /test/paper
+import /test/paper { fold }
 import /test/picture
 import /test/printer { model_for, sheet_for }
 import /test/shapes { extent }
@@ -44,9 +44,10 @@ const fallback_widening = 1.14
 
 test "the instructions fit between the margins and above the wall, in lettering of 2.7 mm" {
   initials: Initials? = each(none, "JM")
-  parts = picture.groups(sheet_for("C", initials))
-  wall_top = extent(paper.build(parts)[0].outline()).0.y
-  header = parts.first_where(part => part.says(program_title)) else panic("there's a header")
+  folded = fold(sheet_for("C", initials))
+  wall_top = extent(folded.wall.outline()).0.y
+  header =
+    folded.groups.first_where(part => part.says(program_title)) else panic("there's a header")
 
   // The title and the chord's name come first.
   expect header.marks.size > 2

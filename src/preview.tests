@@ -22,9 +22,11 @@ test "a preview's light doesn't match a torch that's been moved" {
 
 test "a preview that leaves out an arm doesn't match" {
   model = model_for("Am7")
+
+  // Arm 8 is the last piece that the preview defines.
   kept = preview(model).lines().filter(line => not line.contains("<use href='#piece-11'"))
   found = mismatches(kept.join("\n"), sheet(model), 3.0)
-  expect not found.is_empty() and found.all(wrong => wrong.expected == :piece(11))
+  expect not found.is_empty() and found.all(wrong => wrong.expected == :piece("arm-8"))
 }
 
 test "the preview has the sheet's initials, lit in the wall and on the table" {

@@ -1,7 +1,6 @@
 // These tests fold the sheet that's printed, with an inspector that knows nothing of the program.
 import /test/inspector { faults, faults_of }
-import /test/paper
-import /test/picture
+import /test/paper { fold }
 import /test/printer { sheet_for }
 
 test "the sheet folds into a model that keeps every rule" {
@@ -27,12 +26,11 @@ test "the sheet folds into a model that keeps every rule" {
 }
 
 test "a mallet's stick isn't drawn as a line to cut along" {
-  sheet_groups = picture.groups(sheet_for("Ebm7"))
-  for i, arm in paper.build(sheet_groups) {
-    if not arm.name.starts_with("arm") { continue }
+  folded = fold(sheet_for("Ebm7"))
+  for arm in folded.arms {
     (wrist, neck) = (arm.creases[2], arm.creases[3])
     stick = wrist.from.mix(wrist.to, 0.5).mix(neck.from.mix(neck.to, 0.5), 0.85)
-    expect sheet_groups[i].seen_at(stick)?.ink() != svg.Ink.black.hex
+    expect folded.print_on(arm).seen_at(stick)?.ink() != svg.Ink.black.hex
   }
 }
 

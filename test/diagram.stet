@@ -3,19 +3,19 @@ import vectors { vec2, vec3 }
 import ./crossings { crossings }
 import ./paper { Cutout }
 import ./picture { Group }
-import ./rays { Model, agrees }
+import ./rays { Obstacles, agrees }
 import ./shapes { Flat, middle }
 
 // Each arm has its own color. All the way along it, the diagram has the color of whichever arm is
 // highest there.
 pub fn shows_the_weave(sheet: [Group], arms: [Cutout]) -> Bool {
   diagram = sheet.first_where(group => group.prose().starts_with("From above")) else return false
-  model = Model(arms)
+  obstacles = Obstacles(arms)
   (origin, scale) = calibrate(diagram, arms) else return false
   Set.of(arms.map(arm => copy arm.tabs[0].ink)).size == arms.size
     and arms.flat_map(along).all(p => {
       shown = diagram.seen_at(origin + p * scale)?.ink() else "none"
-      agrees("{shown}", p, 0.4, spot => color_from_above(model, spot))
+      agrees("{shown}", p, 0.4, spot => color_from_above(obstacles, spot))
     })
 }
 
@@ -77,7 +77,7 @@ fn along(arm: Cutout) -> List<Flat> {
   points
 }
 
-fn color_from_above(arms: Model, p: Flat) -> Text {
+fn color_from_above(arms: Obstacles, p: Flat) -> Text {
   top = arms.first_hit(vec3(p.x, -1000.0, -p.y), vec3(p.x, 1000.0, -p.y)) else return "none"
-  arms.pieces[top].tabs[0].ink
+  top.tabs[0].ink
 }

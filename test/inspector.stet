@@ -5,10 +5,9 @@ import ./crossings { crossings }
 import ./diagram { shows_every_crossing, shows_the_weave }
 import ./initials { are_in_place, can_be_cut, read_initials, tells_what_to_cut }
 import ./legend { is_conventional, read_legend }
-import ./light { torch_asked_for, throws_four_figures, torch }
-import ./paper { Cutout, place_of }
+import ./light { Room, torch_asked_for }
+import ./paper { Cutout, Folded, fold, place_of }
 import ./picture { Group, attribute, is_black, measure }
-import ./rays { Model }
 import ./shapes {
   Flat, Solid, area, box_gap, come_within, crosses_itself, extent, inset, is_inside, middle, sides,
 }
@@ -38,30 +37,29 @@ pub type Fault =
 // `notes` are the chord's, as they have to be printed, with the bass first. `initials` are in
 // capitals.
 pub fn faults(svg: Str, notes: [Text], initials: Str = "") -> List<Fault> {
-  sheet = picture.groups(svg)
-  pieces = paper.build(sheet)
-  arms = pieces[4..]
+  model = fold(svg)
+  (sheet, wall, arms, pieces) = (model.groups, model.wall, model.arms, model.pieces())
   Fault.all.filter(fault => not match fault {
     :pieces_collide_on_sheet => can_be_cut_out(pieces)
-    :cut_marks_mislead => cuts_are_clear(sheet) and tells_what_to_cut(sheet, pieces[0])
+    :cut_marks_mislead => cuts_are_clear(sheet) and tells_what_to_cut(sheet, wall)
     :fold_marks_mislead => folds_are_clear(sheet, pieces)
-    :label_is_illegible => sheet[..pieces.size].all(labels_show)
-    :wall_falls_apart => is_in_one_piece(pieces[0])
+    :label_is_illegible => pieces.all(piece => labels_show(model.print_on(piece)))
+    :wall_falls_apart => is_in_one_piece(wall)
     :tab_is_unmatched => labels_match(pieces)
     :tab_misses_its_place => tabs_land(pieces)
-    :arm_is_off_its_shoulder => arms_leave_shoulders(pieces[0], arms)
+    :arm_is_off_its_shoulder => arms_leave_shoulders(wall, arms)
     :arms_touch => arms_are_apart(arms)
-    :arm_hits_the_frame => arms_clear_frame(pieces)
+    :arm_hits_the_frame => arms_clear_frame(model)
     :arm_is_not_woven => arms.size == 8 and arms.all(arm => is_woven(arm, arms))
     :diagram_misleads => shows_the_weave(sheet, arms)
     :diagram_hides_a_crossing => shows_every_crossing(sheet, arms)
-    :wrong_notes => plays(pieces[1], notes)
-    :falls_over => stands(pieces)
+    :wrong_notes => plays(model.marimba, notes)
+    :falls_over => stands(model)
     :torch_is_vague => torch_asked_for(sheet) is not none
-    :light_is_blocked => throws_four_figures(Model(pieces), torch(svg, pieces[0]))
-    :wrong_initials => read_initials(pieces[0]) == initials
-    :initials_are_misplaced => are_in_place(pieces[0])
-    :initials_are_hard_to_cut => can_be_cut(pieces[0], sheet[0])
+    :light_is_blocked => Room(model).has_four_figures()
+    :wrong_initials => read_initials(wall) == initials
+    :initials_are_misplaced => are_in_place(wall)
+    :initials_are_hard_to_cut => can_be_cut(wall, model.print_on(wall))
   })
 }
 
@@ -198,10 +196,11 @@ fn arms_are_apart(arms: [Cutout]) -> Bool {
 }
 
 // An elbow or a wrist is in front of the wall, above the keys and between the ends.
-fn arms_clear_frame(pieces: [Cutout]) -> Bool {
-  keys_y = pieces[1].position(pieces[1].anchor).y
-  [left, right] = pieces[2..4].map(end => end.position(end.anchor).x) else return false
-  pieces[4..].all(arm => {
+fn arms_clear_frame(model: Folded) -> Bool {
+  keys_y = model.marimba.position(model.marimba.anchor).y
+  left = model.left_end.position(model.left_end.anchor).x
+  right = model.right_end.position(model.right_end.anchor).x
+  model.arms.all(arm => {
     faces(arm)[1].all(p => p.z < -1.0 and p.y < keys_y - 1.0 and left + 1.0 < p.x < right - 1.0)
   })
 }
@@ -261,17 +260,17 @@ fn label_on(marimba: Cutout, key: [Flat]) -> Text? {
 }
 
 // Every piece of the frame rests on the table, and the model has to tilt by 20 degrees to fall.
-fn stands(pieces: [Cutout]) -> Bool {
-  table_y = extent(pieces[0].outline()).1.y
+fn stands(model: Folded) -> Bool {
+  table_y = model.table_y()
   var feet = List<Flat>()
-  for piece in pieces[..4] {
+  for piece in model.frame() {
     corners = piece.outline().map(p => piece.position(p))
     touching = corners.filter(p => p.y > table_y - 0.05)
     if touching.size < 2 or touching.any(p => p.y > table_y + 0.05) { return false }
     feet.append(touching.map(p => p.xz()))
   }
 
-  mass = center_of_mass(pieces)
+  mass = center_of_mass(model.pieces())
   reach = (table_y - mass.y) * (20.0).to_radians().tan()
   List.filled_by(36, i => (10.0 * F64(i)).to_radians()).all(angle => {
     feet.any(foot => (foot - mass.xz()).dot(vec2(angle.cos(), angle.sin())) > reach)

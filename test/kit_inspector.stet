@@ -8,10 +8,9 @@ import ./kit_aids { explains_the_gauges, explains_unnamed_arms, gauges_fit, has_
 import ./kit_pages { Page, read_page }
 import ./kit_parts { Glued, Printed, glue }
 import ./legend { read_legend }
-import ./light { torch_asked_for, torch }
-import ./paper { Cutout, read_piece }
+import ./light { torch, torch_asked_for }
+import ./paper { Folded, fold, read_piece }
 import ./picture { Group }
-import ./shapes { extent }
 
 // `name` is the chord's, as it has to be printed, and `paper` is the word after --paper.
 pub data Printout { name: Text, paper: Text, pages: List<Text>, steps: List<Text>, sheet: Text }
@@ -37,9 +36,8 @@ pub fn faults(kit: Printout) -> List<Fault> {
   groups = pages.flat_map(page => copy page.groups)
   parts = read_pieces(groups)
   cutouts = parts.map(part => copy part.cutout)
-  sheet = picture.groups(kit.sheet)
-  pieces = read_pieces(sheet).filter_map(original => glue(original, parts))
-  model = paper.build(sheet)
+  model = fold(kit.sheet)
+  pieces = read_pieces(model.groups).filter_map(original => glue(original, parts))
   Fault.all.filter(fault => not match fault {
     :wrong_paper => pages.all(page => page.is_on(kit.paper))
     :heading_is_wrong => have_headings(pages, kit.name)
@@ -54,7 +52,7 @@ pub fn faults(kit: Printout) -> List<Fault> {
       are_all_there(pieces, parts) and pieces.all(piece => piece.has_the_same_shape())
     :pattern_differs => pieces.all(piece => piece.has_the_same_pattern())
     :gauges_are_wrong => gauges_fit(groups)
-    :steps_are_wrong => kit.steps == steps_for(model[4..])
+    :steps_are_wrong => kit.steps == steps_for(model.arms)
     :guide_misleads => has_a_true_guide(kit, pages, model)
   })
 }
@@ -79,33 +77,34 @@ fn legend_is_to_scale(groups: [Group], parts: [Printed]) -> Bool {
   parts.all(part => (part.group.placement.scale() - legend.placement.scale()).abs() < 0.01)
 }
 
-// The sheet has four pieces and then eight arms. No part is left over, and no arm has a seam.
+// The sheet has four pieces for the frame, and eight arms. No part is left over, and no arm has a
+// seam.
 fn are_all_there(pieces: [Glued], parts: [Printed]) -> Bool {
   pieces.size == 12
     and pieces.sum(piece => piece.part_count()) == parts.size
-    and pieces[4..].all(arm => arm.part_count() == 1)
+    and pieces.filter(piece => piece.is_arm()).all(arm => arm.part_count() == 1)
 }
 
 // One page has nothing to cut out, and has all that the builder needs to be told.
-fn has_a_true_guide(kit: Printout, pages: [Page], model: [Cutout]) -> Bool {
+fn has_a_true_guide(kit: Printout, pages: [Page], model: Folded) -> Bool {
   uncut = pages.map(page => not page.groups.any(has_cuts))
   at = uncut.find(true) else return false
   guide = pages[at].groups
   lines = guide.flat_map(group => group.marks.map(mark => "{mark.words()}"))
 
   // These are the kit's torch and the sheet's, from the level of the table.
-  foot = vec3(0.0, extent(model[0].outline()).1.y, 0.0)
-  (far, near) = (torch(kit.pages[at], model[0]) - foot, torch(kit.sheet, model[0]) - foot)
+  foot = vec3(0.0, model.table_y(), 0.0)
+  (far, near) = (torch(guide, model) - foot, torch(model.groups, model) - foot)
   uncut.count(is_guide => is_guide) == 1
     and ["Cut along", "mountain fold", "gauge"].all(
       words => lines.any(line => line.contains(words))
     )
     and explains_the_gauges(guide)
     and explains_unnamed_arms(guide)
-    and tells_what_to_cut(guide, model[0])
+    and tells_what_to_cut(guide, model.wall)
     and lines.filter(line => line.starts_with("Arm ")) == kit.steps
     and torch_asked_for(guide) is not none
     and (far.y, far.z) == (2.0 * near.y, 2.0 * near.z)
-    and shows_the_weave(guide, model[4..])
-    and shows_every_crossing(guide, model[4..])
+    and shows_the_weave(guide, model.arms)
+    and shows_every_crossing(guide, model.arms)
 }

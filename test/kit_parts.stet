@@ -24,6 +24,7 @@ data Seam { label: Text, tab: List<Flat>, place: List<Flat> }
 // The part with the seam's tab comes first, since it's on top.
 pub type Glued { original: Printed, parts: List<Part>, seam: Seam? = none }
 
+pub fn Glued.is_arm(self) -> Bool { @original.cutout.is_arm() }
 pub fn Glued.part_count(self) -> Int { @parts.size }
 
 // Finds the kit's parts for one piece of the sheet. The top one is lined up by a patch that the

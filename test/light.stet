@@ -1,8 +1,8 @@
 // Shines the torch through the folded model, from where the sheet's instructions put it.
 import vectors { vec2, vec3 }
-import ./paper { Cutout }
+import ./paper { Folded }
 import ./picture { Group, number }
-import ./rays { Model }
+import ./rays { Obstacles }
 import ./shade { lit_share, shadows_of }
 import ./shapes { Flat, Solid, extent, is_inside }
 
@@ -21,18 +21,25 @@ pub fn torch_asked_for(groups: [Group]) -> (Int, Int)? {
   none
 }
 
-pub fn torch(svg: Str, wall: Cutout) -> Solid {
-  behind = word_before(svg, " cm behind the wall") else panic("the torch has no distance")
-  up = word_before(svg, " cm up") else panic("the torch has no height")
-  (low, high) = extent(wall.outline())
-  vec3((low.x + high.x) / 2.0, high.y - 10.0 * number(up), 10.0 * number(behind))
+// The folded model, with the torch in its place.
+pub data Room { model: Folded, obstacles: Obstacles, torch: Solid }
+
+pub fn Room.new(take model: Folded) -> Room {
+  Room { obstacles: Obstacles(model.pieces()), torch: torch(model.groups, model), model }
+}
+
+// Returns where these instructions put the torch, behind this model.
+pub fn torch(instructions: [Group], model: Folded) -> Solid {
+  prose = instructions.map(group => group.prose()).join(" ")
+  behind = word_before(prose, " cm behind the wall") else panic("the torch has no distance")
+  up = word_before(prose, " cm up") else panic("the torch has no height")
+  (low, high) = extent(model.wall.outline())
+  vec3((low.x + high.x) / 2.0, model.table_y() - 10.0 * number(up), 10.0 * number(behind))
 }
 
 fn word_before(text: Str, phrase: Str) -> Str? {
   text[..try text.find_bytes(phrase)].cut_last(' ').1
 }
-
-pub fn table_y(model: Model) -> F64 { extent(model.pieces[0].outline()).1.y }
 
 // A head, with its neck, starts this far above the higher shoulder, and a chest ends this far
 // below.
@@ -44,8 +51,8 @@ const min_chest_share = 0.5
 
 // Each player's head and chest come down on the table within half a meter. The frame shades none of
 // either, and the arms shade none of the head and at most half of the chest.
-pub fn throws_four_figures(model: Model, torch: Solid) -> Bool {
-  figures(model, torch).all(found => {
+pub fn Room.has_four_figures(self) -> Bool {
+  @figures().all(found => {
     found is some(figure) and figure.head == 1.0 and figure.chest >= min_chest_share
   })
 }
@@ -55,15 +62,14 @@ pub data Figure { head: F64, chest: F64 }
 
 // Returns a figure for each player, or none if it has no shoulder or its light is lost to the
 // frame.
-pub fn figures(model: Model, torch: Solid) -> List<Figure?> {
-  arms = model.pieces[4..]
-  hinges = arms.map(arm => arm.position(arm.creases[0].from))
-  shadows = arms.flat_map(arm => shadows_of(arm, torch))
-  model.pieces[0].players().map(hole => {
+pub fn Room.figures(self) -> List<Figure?> {
+  hinges = @model.arms.map(arm => arm.position(arm.creases[0].from))
+  shadows = @model.arms.flat_map(arm => shadows_of(arm, @torch))
+  @model.wall.players().map(hole => {
     (low, high) = extent(hole)
     top = try hinges.filter(hinge => low.x <= hinge.x <= high.x).map(hinge => hinge.y).min()
     upper_body = points_in(hole, low.y, top) + points_in(hole, top, top + chest_height)
-    if not upper_body.all(p => clears_frame(model, torch, p)) { return none }
+    if not upper_body.all(p => @clears_frame(p)) { return none }
     Figure {
       head: lit_share(hole, low.y, top - collar_height, shadows),
       chest: lit_share(hole, top, top + chest_height, shadows),
@@ -90,9 +96,10 @@ fn points_in(hole: [Flat], top: F64, bottom: F64) -> List<Flat> {
 
 // Whether the light through this point of the wall is headed for the table, and isn't stopped by
 // the frame.
-fn clears_frame(model: Model, torch: Solid, p: Flat) -> Bool {
+fn Room.clears_frame(self, p: Flat) -> Bool {
   // The ray starts just past the wall, since `p` may be on the very edge of the hole.
-  start = torch.mix(vec3(p.x, p.y, 0.0), 1.0001)
-  landing = torch.mix(start, (table_y(model) - torch.y) / (start.y - torch.y))
-  -500.0 < landing.z < 0.0 and model.first_hit(start, landing) is not some(0..=3)
+  start = @torch.mix(vec3(p.x, p.y, 0.0), 1.0001)
+  landing = @torch.mix(start, (@model.table_y() - @torch.y) / (start.y - @torch.y))
+  hits_frame = @obstacles.first_hit(start, landing) is some(piece) and not piece.is_arm()
+  -500.0 < landing.z < 0.0 and not hits_frame
 }

@@ -19,6 +19,8 @@ pub data Cutout {
   motion: Motion = Motion {},
 }
 
+pub fn Cutout.is_arm(self) -> Bool { @name.starts_with("arm") }
+
 pub fn Cutout.outline(self) -> [Flat] { @cuts[@cuts.size - 1] }
 pub fn Cutout.holes(self) -> [List<Flat>] { @cuts[..@cuts.size - 1] }
 
@@ -32,23 +34,58 @@ pub fn Cutout.has_paper_at(self, p: Flat) -> Bool {
   is_inside(p, @outline()) and not @holes().any(hole => is_inside(p, hole))
 }
 
-// Returns the pieces in their places: the wall, the marimba, the two ends and then the arms.
-pub fn build(sheet: [Group]) -> List<Cutout> {
-  legend = read_legend(sheet)
-  var pieces = sheet.filter_map(group => read_piece(group, legend))
-  for i in [2, 3, 1] {
-    pieces[i].anchor = middle(if i == 1 { pieces[i].keys[0] } else { pieces[i].places[0].corners })
-    pieces[i].motion = motion_onto(pieces[i], place_of(pieces, pieces[i].tabs[0].label))
-  }
+// A sheet's pieces in their places. `groups` is all that was printed on it.
+pub data Folded {
+  groups: List<Group>,
+  wall: Cutout,
+  marimba: Cutout,
+  left_end: Cutout,
+  right_end: Cutout,
+  arms: List<Cutout>,
+}
 
-  for i in 4..pieces.size { hang(edit pieces[i], copy pieces[..4]) }
-  pieces
+pub fn Folded.frame(self) -> List<Cutout> { [@wall, @marimba, @left_end, @right_end] }
+pub fn Folded.pieces(self) -> List<Cutout> { @frame() + @arms }
+
+pub fn Folded.table_y(self) -> F64 { extent(@wall.outline()).1.y }
+
+// Returns what's printed on a piece.
+pub fn Folded.print_on(self, piece: Cutout) -> read Group {
+  @groups.first_where(group => group.name == piece.name) else panic("the piece is from this sheet")
+}
+
+// Glues the ends to the wall, the marimba to the ends, and then the arms to that frame.
+pub fn fold(svg: Str) -> Folded {
+  groups = picture.groups(svg)
+  legend = read_legend(groups)
+  pieces = groups.filter_map(group => read_piece(group, legend))
+  var arms = pieces.filter(piece => piece.is_arm())
+  wall = named(pieces, "wall")
+  var marimba = named(pieces, "marimba")
+  var left_end = named(pieces, "left-end"), right_end = named(pieces, "right-end")
+
+  glue(edit left_end, middle(left_end.places[0].corners), [wall])
+  glue(edit right_end, middle(right_end.places[0].corners), [wall])
+  glue(edit marimba, middle(marimba.keys[0]), [left_end, right_end])
+  for edit arm in arms { hang(edit arm, [wall, marimba]) }
+  folded = Folded { groups, wall, marimba, left_end, right_end, arms }
+  if folded.pieces().size != pieces.size { panic("the sheet has a piece that's left over") }
+  folded
+}
+
+fn named(pieces: [Cutout], name: Str) -> Cutout {
+  pieces.first_where(piece => piece.name == name) else panic("the sheet has no {name}")
+}
+
+// Folds a piece about the face that has `anchor`, and lays its first tab on that tab's place.
+fn glue(edit piece: Cutout, anchor: Flat, onto: [Cutout]) {
+  piece.anchor = anchor
+  piece.motion = motion_onto(piece, place_of(onto, piece.tabs[0].label))
 }
 
 // Glues an arm's shoulder, and swings its two folds that have no printed angle toward its key.
 fn hang(edit arm: Cutout, pieces: [Cutout]) {
-  arm.anchor = middle(arm.tabs[0].corners)
-  arm.motion = motion_onto(arm, place_of(pieces, arm.tabs[0].label))
+  glue(edit arm, middle(arm.tabs[0].corners), pieces)
   key = place_of(pieces, arm.tabs[1].label)
   for (crease, corner) in [(0, 0), (3, key.size / 2)] {
     var best = (F64.infinity(), 0.0)
@@ -79,7 +116,7 @@ pub fn Cutout.position(self, p: Flat) -> Solid { @motion.apply(@folded(p)) }
 fn Cutout.folded(self, p: Flat) -> Solid {
   var moved = vec3(p.x, p.y, 0.0)
   for i in 0..@creases.size {
-    crease = @creases[if @name.starts_with("arm") { @creases.size - 1 - i } else { i }]
+    crease = @creases[if @is_arm() { @creases.size - 1 - i } else { i }]
     along = (crease.to - crease.from).normalize_or_zero()
     side = along.perpendicular()
     away = if side.dot(@anchor - crease.from) > 0.0 { side * -1.0 } else { side }

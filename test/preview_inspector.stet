@@ -1,24 +1,24 @@
 // Compares a preview with the model that's folded from the sheet, lit as the sheet says.
 import vectors { vec2, vec3 }
-import ./light { table_y, torch }
-import ./paper
+import ./light { Room }
+import ./paper { Cutout, Folded, fold }
 import ./picture {
   Group, Mark, Placement, attribute, between, corners, number, placement, read_mark,
 }
-import ./rays { Model, agrees }
+import ./rays { agrees }
 import ./shapes { Flat, Solid, extent, is_inside, middle }
 
-// `piece` counts the sheet's pieces, and `hole` is the torch, seen through a player or a letter.
-pub type Sight = piece(Int) | hole | light | dark
+// `piece` has the name of one of the sheet's pieces, and `hole` is the torch, seen through a player
+// or a letter.
+pub type Sight = piece(Text) | hole | light | dark
 
 pub data Mismatch { at: Flat, shown: Sight, expected: Sight }
 
 // Looks at a point of the page every `step` millimeters.
 pub fn mismatches(preview: Str, svg: Str, step: F64) -> List<Mismatch> {
-  sheet = picture.groups(svg)
-  model = Model(paper.build(sheet))
-  layers = read_layers(preview, sheet)
-  room = Room { model, torch: torch(svg, model.pieces[0]), view: view_of(layers, sheet, model) }
+  room = Room(fold(svg))
+  layers = read_layers(preview, room.model.groups)
+  view = view_of(layers, room.model)
 
   // This goes past the page's edges, where nothing is shown, to find anything that's been cut off.
   size = page_size(preview)
@@ -34,8 +34,8 @@ pub fn mismatches(preview: Str, svg: Str, step: F64) -> List<Mismatch> {
         Sight.dark
       }
 
-      if not agrees(shown, at, 0.4, p => room.sight(p)) {
-        found.push(Mismatch { at, shown, expected: room.sight(at) })
+      if not agrees(shown, at, 0.4, p => view.sight(room, p)) {
+        found.push(Mismatch { at, shown, expected: view.sight(room, at) })
       }
 
       x += step
@@ -92,7 +92,7 @@ fn read_layers(preview: Str, sheet: [Group]) -> List<Layer> {
       placed = placement(element)
       outlines = [copy clip, corners(cut.element)].map(outline => outline.map(p => placed.apply(p)))
       layers.push(Layer {
-        sight: :piece(piece),
+        sight: :piece(sheet[piece].name),
         outlines,
         box: extent(outlines[0]),
         placement: placed,
@@ -110,7 +110,7 @@ fn sight_of(mark: Mark) -> Sight {
     "#1c1230" => :dark
     "#ffd98c" => :light
     "#fff4d6" => :hole
-    "#c4c1cc" => :piece(3)  // This is the back of the right end, which has no print.
+    "#c4c1cc" => :piece("right-end")  // This is the back of the right end, which has no print.
     else => panic("the preview has an unknown color")
   }
 }
@@ -120,38 +120,38 @@ fn sight_of(mark: Mark) -> Sight {
 data View { origin: Flat, right: Solid, down: Solid }
 
 // Works out the view from where the wall is drawn, and from one point on the marimba's keys.
-fn view_of(layers: [Layer], sheet: [Group], model: Model) -> View {
-  [wall, keys] = [0, 1].map(piece => {
-    layer = layers.first_where(layer => layer.sight == :piece(piece)) else panic("it's drawn")
-    layer.placement
-  }) else panic("there are two")
-
-  origin = wall.apply(sheet[0].placement.undo(vec2(0.0, 0.0)))
-  key = middle(model.pieces[1].keys[0])
-  spot = model.pieces[1].position(key)
-  away = (keys.apply(sheet[1].placement.undo(key)) - origin - wall.x * spot.x - wall.y * spot.y)
-    * (1.0 / spot.z)
+fn view_of(layers: [Layer], model: Folded) -> View {
+  (wall, keys) = (first_placement(layers, model.wall), first_placement(layers, model.marimba))
+  origin = wall.apply(model.print_on(model.wall).placement.undo(vec2(0.0, 0.0)))
+  key = middle(model.marimba.keys[0])
+  spot = model.marimba.position(key)
+  drawn = keys.apply(model.print_on(model.marimba).placement.undo(key))
+  away = (drawn - origin - wall.x * spot.x - wall.y * spot.y) * (1.0 / spot.z)
   View { origin, right: vec3(wall.x.x, wall.y.x, away.x), down: vec3(wall.x.y, wall.y.y, away.y) }
 }
 
-data Room { model: Model, torch: Solid, view: View }
+fn first_placement(layers: [Layer], piece: Cutout) -> Placement {
+  layer = layers.first_where(layer => layer.sight == :piece(piece.name)) else panic("it's drawn")
+  layer.placement
+}
 
 // Returns what should be drawn at a point of the page. The torch shines only on the wall.
-fn Room.sight(self, p: Flat) -> Sight {
-  offset = p - @view.origin
-  onward = @view.right.cross(@view.down)
-  eye = @view.right * offset.x + @view.down * offset.y - onward * 1000.0
-  ground = eye + onward * ((table_y(@model) - eye.y) / onward.y)
-  if @model.first_hit(eye, ground) is some(piece) { return :piece(piece) }
-  if @goes_through_hole(eye, ground) { return :hole }
-  if @goes_through_hole(@torch, ground) and @model.first_hit(@torch, ground) is none {
+fn View.sight(self, room: Room, p: Flat) -> Sight {
+  offset = p - @origin
+  onward = @right.cross(@down)
+  eye = @right * offset.x + @down * offset.y - onward * 1000.0
+  ground = eye + onward * ((room.model.table_y() - eye.y) / onward.y)
+  if room.obstacles.first_hit(eye, ground) is some(piece) { return :piece(piece.name) }
+  if goes_through_hole(room.model.wall, eye, ground) { return :hole }
+  if goes_through_hole(room.model.wall, room.torch, ground)
+      and room.obstacles.first_hit(room.torch, ground) is none {
     :light
   } else {
     :dark
   }
 }
 
-fn Room.goes_through_hole(self, from: Solid, to: Solid) -> Bool {
+fn goes_through_hole(wall: Cutout, from: Solid, to: Solid) -> Bool {
   at = from.mix(to, from.z / (from.z - to.z)).xy()
-  from.z * to.z < 0.0 and @model.pieces[0].holes().any(hole => is_inside(at, hole))
+  from.z * to.z < 0.0 and wall.holes().any(hole => is_inside(at, hole))
 }

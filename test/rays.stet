@@ -6,10 +6,11 @@ import ./shapes { Flat, Solid, extent, is_inside }
 // A part of a piece that stays flat. The sheet's point `p` is at `origin + x * p.x + y * p.y`.
 data Face { piece: Int, box: (Flat, Flat), origin: Solid, x: Solid, y: Solid, normal: Solid }
 
-pub type Model { pub readonly pieces: List<Cutout>, faces: List<Face> }
+// Some folded pieces, which can stop a ray.
+pub type Obstacles { pieces: List<Cutout>, faces: List<Face> }
 
 // There's a face on each side of every crease.
-pub fn Model.new(pieces: [Cutout]) -> Model {
+pub fn Obstacles.new(pieces: [Cutout]) -> Obstacles {
   var faces = List<Face>()
   for i, piece in pieces {
     if piece.creases.is_empty() { faces.push(face_at(piece, i, piece.outline()[0])) }
@@ -22,7 +23,7 @@ pub fn Model.new(pieces: [Cutout]) -> Model {
     }
   }
 
-  Model { pieces, faces }
+  Obstacles { pieces, faces }
 }
 
 fn face_at(piece: Cutout, index: Int, p: Flat) -> Face {
@@ -38,8 +39,8 @@ fn Face.is_same_as(self, other: Face) -> Bool {
     and (@origin - other.origin).length() + (@normal - other.normal).length() < 1e-6
 }
 
-// Returns the index of the first piece on the way from one point to another.
-pub fn Model.first_hit(self, from: Solid, to: Solid) -> Int? {
+// Returns the first piece on the way from one point to another.
+pub fn Obstacles.first_hit(self, from: Solid, to: Solid) -> read Cutout? {
   var nearest = 1.0, found: Int? = none
   glue = 0.1 / (to - from).length()
   for face in @faces {
@@ -62,7 +63,7 @@ pub fn Model.first_hit(self, from: Solid, to: Solid) -> Int? {
     }
   }
 
-  found
+  @pieces[try found]
 }
 
 // Whether a picture shows at `p` what the model does. It may differ within `blur` of an edge, where

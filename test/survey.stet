@@ -3,8 +3,7 @@ import cores
 import /src/wall { Initials }
 import ./chord_book { Entry }
 import ./inspector
-import ./paper
-import ./picture
+import ./paper { fold }
 import ./printer { sheet_for }
 
 data Finding { faults: List<inspector.Fault>, weave: Text }
@@ -49,7 +48,7 @@ fn inspect(entry: Entry, initials: Initials?) -> Finding {
 // Lists where every arm's creases are in the model, to the nearest millimeter.
 fn joints(svg: Str) -> Text {
   var text = ""
-  for arm in paper.build(picture.groups(svg))[4..] {
+  for arm in fold(svg).arms {
     for crease in arm.creases { text.add("{arm.position(crease.from).map(x => x.round())}") }
   }
 
