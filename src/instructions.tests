@@ -4,6 +4,7 @@ import /test/paper { fold }
 import /test/picture
 import /test/printer { model_for, sheet_for }
 import /test/shapes { extent }
+import /test/type_widths { close_width }
 import ./kit { Kit }
 import ./title { program_title }
 
@@ -28,20 +29,6 @@ test "the guide warns that a mallet's place may be under an earlier arm" {
   expect words_in(guide_for("Ebm9")).contains("An earlier arm may be above a mallet's place")
 }
 
-// These are shares of the font's size in Helvetica, with an average one for the capitals.
-table helvetica_width(letter: Char) -> F64 {
-  'i' or 'j' or 'l' or '\''       => 0.222
-  ' ' or ',' or '.' or 'f' or 't' => 0.278
-  'r'                             => 0.333
-  'c' or 'k' or 's' or 'v' or 'x' or 'y' or 'z' => 0.5
-  'm' or 'w'                      => 0.833
-  'a'..='z' or '0'..='9'          => 0.556
-  else                            => 0.7
-}
-
-// A machine that has no Helvetica or Arial may use DejaVu Sans, which is this much wider.
-const fallback_widening = 1.14
-
 test "the instructions fit between the margins and above the wall, in lettering of 2.7 mm" {
   initials: Initials? = each(none, "JM")
   folded = fold(sheet_for("C", initials))
@@ -53,8 +40,7 @@ test "the instructions fit between the margins and above the wall, in lettering 
   expect header.marks.size > 2
   for line in header.marks[2..] {
     (start, size) = (line.points[0], picture.measure(line.element, "font-size"))
-    letters = line.words().replace("&#39;", "'").char_list()
-    end = start.x + fallback_widening * size * letters.sum(helvetica_width)
+    end = start.x + size * close_width(line.words())
     expect size >= 2.7
       and 8.0 <= start.x
       and end <= 202.0

@@ -2,6 +2,7 @@
 import vectors { vec2 }
 import ./picture { Group, Mark, attribute, between, brightness, measure, number, placement }
 import ./shapes { Flat, box_gap, extent }
+import ./type_widths { generous_width }
 
 pub data Page { size: Flat, groups: List<Group>, is_in_millimeters: Bool }
 
@@ -75,7 +76,7 @@ fn inked(group: Group) -> List<Flat> {
 // Returns the corners of a box that has room for the words, before their group is placed.
 fn letter_box(mark: Mark) -> List<Flat> {
   size = measure(mark.element, "font-size")
-  width = size * mark.words().replace("&#39;", "'").char_list().sum(letter_width)
+  width = size * generous_width(mark.words())
   left = measure(mark.element, "x") - match attribute(mark.element, "text-anchor") else "start" {
     "middle" => width / 2.0
     "end" => width
@@ -87,12 +88,4 @@ fn letter_box(mark: Mark) -> List<Flat> {
   [vec2(left, top), vec2(left + width, top), vec2(left + width, bottom), vec2(left, bottom)].map(
     p => placement(mark.element).apply(p)
   )
-}
-
-// These are shares of the font's size, and are a little generous for Helvetica.
-table letter_width(letter: Char) -> F64 {
-  ' ' or ',' or '.' or '\'' or 'f' or 'i' or 'l' or 'r' or 't' => 0.4
-  'm' or 'w'                    => 0.9
-  'a'..='z' or '0'..='9' or '°' => 0.6
-  else                          => 1.0
 }

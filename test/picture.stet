@@ -49,7 +49,7 @@ pub data Mark { element: Text, shape: Shape, points: List<Flat>, box: (Flat, Fla
 pub fn read_mark(element: Str, placed: Placement = Placement {}) -> Mark? {
   var shape = Shape.face
   if element.starts_with("<text") {
-    shape = :words(try between(element, ">", "<"))
+    shape = :words((try between(element, ">", "<")).replace("&#39;", "'"))
   } else if element.starts_with("<polyline") {
     shape = :line(placed.scale() * measure(element, "stroke-width") / 2.0)
   } else if not element.starts_with("<polygon") {
@@ -112,7 +112,7 @@ pub fn Group.says(self, phrase: Str) -> Bool { @marks.any(mark => mark.words().c
 // Returns all of its words, with a space where a line ends.
 pub fn Group.prose(self) -> Text {
   lines = @marks.filter(mark => mark.shape is :words(_))
-  lines.map(mark => mark.words().replace("&#39;", "'")).join(" ")
+  lines.map(mark => mark.words()).join(" ")
 }
 
 // Returns a sheet's groups. Only those that are pieces have names.
