@@ -9,7 +9,8 @@ import ./light { Room, torch_asked_for }
 import ./paper { Cutout, Folded, fold, place_of }
 import ./picture { Group, attribute, is_black, measure }
 import ./shapes {
-  Flat, Solid, area, box_gap, come_within, crosses_itself, extent, inset, is_inside, middle, sides,
+  Flat, Solid, area, box_gap, come_within, crosses_itself, extent, grid, inset, is_inside, middle,
+  sides,
 }
 
 pub type Fault =
@@ -278,16 +279,14 @@ fn stands(model: Folded) -> Bool {
 }
 
 fn center_of_mass(pieces: [Cutout]) -> Solid {
+  page = grid(vec2(0.0, 0.0), vec2(210.0, 297.0), 3.0)
   var sum = vec3(0.0, 0.0, 0.0), count = 0.0
   for piece in pieces {
     (low, high) = extent(piece.outline())
-    for y in 0..297 by 3 {
-      for x in 0..210 by 3 {
-        p = vec2(F64(x), F64(y))
-        if p.min(low) != low or p.max(high) != high or not piece.has_paper_at(p) { continue }
-        sum += piece.position(p)
-        count += 1.0
-      }
+    for p in page {
+      if p.min(low) != low or p.max(high) != high or not piece.has_paper_at(p) { continue }
+      sum += piece.position(p)
+      count += 1.0
     }
   }
 

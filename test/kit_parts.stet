@@ -6,7 +6,7 @@ import ./legend { Crease }
 import ./paper { Cutout, Patch }
 import ./picture { Group, Placement }
 import ./rays { agrees }
-import ./shapes { Flat, box_gap, distance_to_segment, extent, is_inside, sides }
+import ./shapes { Flat, box_gap, cell_middles, distance_to_segment, extent, is_inside, sides }
 
 const scale = 2.0
 const tolerance = 0.01
@@ -160,10 +160,11 @@ fn folds_alike(creases: [Crease], like: Crease, p: Flat) -> Bool {
 
 // Compares the colors all over the piece, and more closely along a seam.
 pub fn Glued.has_the_same_pattern(self) -> Bool {
-  var points = grid(@original.cutout.outline(), 2.3)
+  box = extent(@original.cutout.outline())
+  var points = cell_middles(box.0, box.1, 2.3)
   if @seam is some(seam) {
     (low, high) = extent(seam.tab)
-    points += grid([low - vec2(2.0, 0.0), high + vec2(2.0, 0.0)], 0.7)
+    points += cell_middles(low - vec2(2.0, 0.0), high + vec2(2.0, 0.0), 0.7)
   }
 
   points.all(p => agrees(@color_on_top(p), p, 0.05, spot => color_at(@original, spot)))
@@ -180,20 +181,4 @@ fn Glued.color_on_top(self, p: Flat) -> Text {
 fn color_at(printed: Printed, p: Flat) -> Text {
   if not printed.cutout.has_paper_at(p) { return "none" }
   printed.group.seen_at(p)?.ink() else "none"
-}
-
-fn grid(shape: [Flat], step: F64) -> List<Flat> {
-  (low, high) = extent(shape)
-  var points = List<Flat>(), y = low.y + step / 2.0
-  while y < high.y {
-    var x = low.x + step / 2.0
-    while x < high.x {
-      points.push(vec2(x, y))
-      x += step
-    }
-
-    y += step
-  }
-
-  points
 }

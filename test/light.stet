@@ -4,7 +4,7 @@ import ./paper { Folded }
 import ./picture { Group, number }
 import ./rays { Obstacles }
 import ./shade { lit_share, shadows_of }
-import ./shapes { Flat, Solid, extent, is_inside }
+import ./shapes { Flat, Solid, cell_middles, extent, is_inside }
 
 // Returns how many centimeters up and behind the instructions put the torch, if they have all of
 // these words. The torch is taken to be a point, in line with the middle of the wall, and what's
@@ -80,18 +80,7 @@ pub fn Room.figures(self) -> List<Figure?> {
 // Returns points all over the part of a hole that's between two levels.
 fn points_in(hole: [Flat], top: F64, bottom: F64) -> List<Flat> {
   (low, high) = extent(hole)
-  var points = List<Flat>(), y = top + 0.5
-  while y < bottom {
-    var x = low.x + 0.5
-    while x < high.x {
-      if is_inside(vec2(x, y), hole) { points.push(vec2(x, y)) }
-      x += 1.0
-    }
-
-    y += 1.0
-  }
-
-  points
+  cell_middles(vec2(low.x, top), vec2(high.x, bottom), 1.0).filter(p => is_inside(p, hole))
 }
 
 // Whether the light through this point of the wall is headed for the table, and isn't stopped by

@@ -14,9 +14,7 @@ pub fn chests_by_rays(room: Room) -> List<F64> {
   List.filled_by(4, player => {
     hole = room.model.wall.holes()[player]
     corner = vec2(extent(hole).0.x, min(hinges[2 * player], hinges[2 * player + 1]))
-    grid =
-      List.filled_by(200 * 40, i => corner + vec2(F64(i % 200) + 0.5, F64(i / 200) + 0.5) * 0.2)
-    chest = grid.filter(p => is_inside(p, hole))
+    chest = cell_middles(corner, corner + vec2(40.0, 8.0), 0.2).filter(p => is_inside(p, hole))
     lit = chest.count(p => is_lit(room, p))
     F64(lit) / F64(chest.size)
   })

@@ -6,7 +6,7 @@ import ./picture {
   Group, Mark, Placement, attribute, between, corners, number, placement, read_mark,
 }
 import ./rays { agrees }
-import ./shapes { Flat, Solid, extent, is_inside, middle }
+import ./shapes { Flat, Solid, extent, grid, is_inside, middle }
 
 // `piece` has the name of one of the sheet's pieces, and `hole` is the torch, seen through a player
 // or a letter.
@@ -22,32 +22,19 @@ pub fn mismatches(preview: Str, svg: Str, step: F64) -> List<Mismatch> {
 
   // This goes past the page's edges, where nothing is shown, to find anything that's been cut off.
   size = page_size(preview)
-  var found = List<Mismatch>(), y = -margin
-  while y < size.y + margin {
-    var x = -margin
-    while x < size.x + margin {
-      at = vec2(x, y)
-      is_on_page = 0.0 < x < size.x and 0.0 < y < size.y
-      shown = if is_on_page {
-        layers.last_where(layer => layer.covers(at))?.sight else :dark
-      } else {
-        Sight.dark
-      }
-
-      if not agrees(shown, at, 0.4, p => view.sight(room, p)) {
-        found.push(Mismatch { at, shown, expected: view.sight(room, at) })
-      }
-
-      x += step
+  margin = vec2(10.0, 10.0)
+  grid(margin * -1.0, size + margin, step).filter_map(at => {
+    is_on_page = 0.0 < at.x < size.x and 0.0 < at.y < size.y
+    shown = if is_on_page {
+      layers.last_where(layer => layer.covers(at))?.sight else :dark
+    } else {
+      Sight.dark
     }
 
-    y += step
-  }
-
-  found
+    if agrees(shown, at, 0.4, p => view.sight(room, p)) { return none }
+    Mismatch { at, shown, expected: view.sight(room, at) }
+  })
 }
-
-const margin = 10.0
 
 fn page_size(preview: Str) -> Flat {
   [_, _, width, height] =

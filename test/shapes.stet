@@ -83,6 +83,27 @@ pub fn extent(corners: [Flat]) -> (Flat, Flat) {
   (low, high)
 }
 
+// Returns points `step` apart, row by row, from `first` up to but not including `end`.
+pub fn grid(first: Flat, end: Flat, step: F64) -> List<Flat> {
+  var points = List<Flat>(), y = first.y
+  while y < end.y {
+    var x = first.x
+    while x < end.x {
+      points.push(vec2(x, y))
+      x += step
+    }
+
+    y += step
+  }
+
+  points
+}
+
+// Divides a box into squares that are `step` wide, and returns their middles.
+pub fn cell_middles(low: Flat, high: Flat, step: F64) -> List<Flat> {
+  grid(low + vec2(step, step) * 0.5, high, step)
+}
+
 // Returns the gap between the boxes around two shapes, which is negative if they overlap.
 pub fn box_gap(a: [Flat], b: [Flat]) -> F64 {
   (a_low, a_high) = extent(a)
