@@ -9,37 +9,43 @@ import ./shapes { Flat, middle }
 // Each arm has its own color. All the way along it, the diagram has the color of whichever arm is
 // highest there.
 pub fn shows_the_weave(sheet: [Group], arms: [Cutout]) -> Bool {
-  diagram = sheet.first_where(group => group.prose().starts_with("From above")) else return false
+  diagram = read_diagram(sheet, arms) else return false
   obstacles = Obstacles(arms)
-  (origin, scale) = calibrate(diagram, arms) else return false
   Set.of(arms.map(arm => copy arm.tabs[0].ink)).size == arms.size
     and arms.flat_map(along).all(p => {
-      shown = diagram.seen_at(origin + p * scale)?.ink() else "none"
-      agrees("{shown}", p, 0.4, spot => color_from_above(obstacles, spot))
+      agrees(diagram.color_at(p), p, 0.4, spot => color_from_above(obstacles, spot))
     })
 }
 
 // Wherever two arms cross, the diagram has the color of the higher of those two, so that a person
 // can tell how to thread them.
 pub fn shows_every_crossing(sheet: [Group], arms: [Cutout]) -> Bool {
-  diagram = sheet.first_where(group => group.prose().starts_with("From above")) else return false
-  (origin, scale) = calibrate(diagram, arms) else return false
+  diagram = read_diagram(sheet, arms) else return false
   arms.all(arm => crossings(arm, arms).filter(found => found.is_over).all(found => {
     [-0.4, 0.0, 0.4].all(aside => {
       p = vec2(found.at.x + aside, -found.at.z)
-      diagram.seen_at(origin + p * scale)?.ink() == arm.tabs[0].ink
+      diagram.color_at(p) == arm.tabs[0].ink
     })
   }))
 }
 
-// Returns where the diagram has the model's origin, and its scale, if each arm's number is just
-// behind its shoulder. The widest shape is the wall.
-fn calibrate(diagram: Group, arms: [Cutout]) -> (Flat, F64)? {
-  wall = try diagram.marks.max_by(mark => mark.box.1.x - mark.box.0.x)
+// `origin` is where the model's origin is drawn.
+data Diagram { drawing: Group, origin: Flat, scale: F64 }
+
+// Returns the color that's shown for this x and depth of the model.
+fn Diagram.color_at(self, p: Flat) -> Text {
+  @drawing.seen_at(@origin + p * @scale)?.ink() else "none"
+}
+
+// Finds the diagram and lines it up with the model, if each arm's number is just behind its
+// shoulder. The widest shape is the wall.
+fn read_diagram(sheet: [Group], arms: [Cutout]) -> Diagram? {
+  drawing = try sheet.first_where(group => group.prose().starts_with("From above"))
+  wall = try drawing.marks.max_by(mark => mark.box.1.x - mark.box.0.x)
   var numbers = List<Flat>()
   for arm in arms {
     numbers.push(
-      (try diagram.marks.first_where(mark => mark.words() == arm.tabs[0].label)).points[0]
+      (try drawing.marks.first_where(mark => mark.words() == arm.tabs[0].label)).points[0]
     )
   }
 
@@ -53,7 +59,7 @@ fn calibrate(diagram: Group, arms: [Cutout]) -> (Flat, F64)? {
     }
   }
 
-  if scale > 0.5 { (origin, scale) } else { none }
+  if scale > 0.5 { Diagram { drawing, origin, scale } } else { none }
 }
 
 // Returns the x and the depth of the middle of each crease, and then of the mallet's head.
