@@ -40,6 +40,7 @@ pub type Fault =
 pub fn faults(svg: Str, notes: [Text], initials: Str = "") -> List<Fault> {
   model = fold(svg)
   (sheet, wall, arms, pieces) = (model.groups, model.wall, model.arms, model.pieces())
+  room = Room(model)
   Fault.all.filter(fault => not match fault {
     :pieces_collide_on_sheet => can_be_cut_out(pieces)
     :cut_marks_mislead => cuts_are_clear(sheet) and tells_what_to_cut(sheet, wall)
@@ -57,7 +58,7 @@ pub fn faults(svg: Str, notes: [Text], initials: Str = "") -> List<Fault> {
     :wrong_notes => plays(model.marimba, notes)
     :falls_over => stands(model)
     :torch_is_vague => torch_asked_for(sheet) is not none
-    :light_is_blocked => Room(model).has_four_figures()
+    :light_is_blocked => room.has_four_figures()
     :wrong_initials => read_initials(wall) == initials
     :initials_are_misplaced => are_in_place(wall)
     :initials_are_hard_to_cut => can_be_cut(wall, model.print_on(wall))

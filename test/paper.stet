@@ -67,7 +67,8 @@ pub fn fold(svg: Str) -> Folded {
   glue(edit left_end, middle(left_end.places[0].corners), [wall])
   glue(edit right_end, middle(right_end.places[0].corners), [wall])
   glue(edit marimba, middle(marimba.keys[0]), [left_end, right_end])
-  for edit arm in arms { hang(edit arm, [wall, marimba]) }
+  holders = [wall, marimba]
+  for edit arm in arms { hang(edit arm, holders) }
   folded = Folded { groups, wall, marimba, left_end, right_end, arms }
   if folded.pieces().size != pieces.size { panic("the sheet has a piece that's left over") }
   folded
