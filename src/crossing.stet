@@ -6,8 +6,9 @@ pub data PanelCrossing { upper: Section, lower: Section, first_is_upper: Bool }
 
 pub fn PanelCrossing.depth(self) -> Int { @upper.depth }
 
-// This finds a crossing however slight it is, right up to the panels' ends.
-pub fn crossing_of(first: Panel, second: Panel) -> PanelCrossing? {
+// This finds a crossing however slight it is, right up to the panels' ends. It's inline because
+// the search mostly asks about panels that don't cross, and those shouldn't pay for the rest.
+pub inline fn crossing_of(first: Panel, second: Panel) -> PanelCrossing? {
   claim if result is some(found) {
     if found.first_is_upper {
       lies_over(found, first, second)
