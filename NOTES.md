@@ -4,9 +4,9 @@
 None.
 
 ## Rules that must always hold
-1. The eight mallets rest on eight different keys, which play all of my chord and nothing else. Its
-   notes are doubled at the octave until there are eight. It's read as the notes that I typed, or is
-   refused, so a ♭ is never a note's letter.
+1. The eight mallets rest on eight different keys, which play all of my chord and nothing else. The
+   chord is read as the notes that I typed, or is refused, so a ♭ is never a note's letter. Its notes
+   are doubled at the octave until there are eight.
 2. Each arm, folded on its marks, reaches exactly its own key without stretching.
 3. No arm passes through another, and each goes over one arm and under another.
 4. No two chords make the same weave, and an inversion is another chord. Two weaves differ if their

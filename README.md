@@ -97,8 +97,8 @@ The program first plans the model, as a list of positions, and then draws it. Th
 the chord's notes and stop at that plan, and they take the program's word for where a shoulder or a
 key is. **These things are proved,** for any chord that gets a sheet:
 - The eight keys are all different, and play every note of the chord and no other, with its bass lowest.
-- Each arm runs unbroken from its own shoulder to the spot where its own key is struck. Those spots
-  are on the marimba, and at least 6 mm apart.
+- Each arm runs unbroken from its own shoulder to a mallet on the spot where its own key is struck.
+  Those spots are on the marimba, and at least 6 mm apart.
 - Laid flat, each arm is a straight strip, and each part is as long as the gap it spans, to a micron.
 - The marimba's seam in a kit gets a column of keys that has no mallet.
 - Of the arms and crossings that the program lists, each arm has one threading step, each crossing is
@@ -106,8 +106,9 @@ key is. **These things are proved,** for any chord that gets a sheet:
 - Initials can't change the steps that the command prints, and it prints none if a page fails to save.
 
 **Three rules are checked on every run,** with a proof that no weave skips the check:
-- From the shoulder's fold to the mallet's, any two arms are 1 mm apart sideways or 2 mm in height.
-- Seen from above, each arm covers the middle of one arm, and has its own covered by another.
+- At each distance from the wall, any two arms are at least 1 mm apart sideways or 2 mm in height.
+  That leaves out the shoulders' tabs and the mallets' heads.
+- Seen from above, each arm covers the middle of one arm, and has its own covered by a different one.
 - By the program's own measure, the arms leave at least half of each chest lit.
 
 **Everything else is only tested.** That includes reading the chord that you type, finding the
