@@ -11,8 +11,8 @@ import ./title { program_title }
 fn guide_for(words: Str) -> Text { Kit(model_for(words)).pages(:a4)[0] }
 
 test "the sheet and the guide ask for a small light, behind the middle of the wall" {
-  expect torch_asked_for(picture.groups(sheet_for("Am7", "JM"))) == (35, 80)
-  expect torch_asked_for(picture.groups(guide_for(each("Am7", "C")))) == (70, 160)
+  expect torch_asked_for(picture.groups(sheet_for("Am7", "JM"))) == (35.0, 80.0)
+  expect torch_asked_for(picture.groups(guide_for(each("Am7", "C")))) == (70.0, 160.0)
 }
 
 // Returns all the words of a picture, as they're read from one line to the next.

@@ -9,16 +9,21 @@ import ./shapes { Flat, Solid, cell_middles, extent, is_inside }
 // Returns how many centimeters up and behind the instructions put the torch, if they have all of
 // these words. The torch is taken to be a point, in line with the middle of the wall, and what's
 // found with it only holds for a builder who has been told the same.
-pub fn torch_asked_for(groups: [Group]) -> (Int, Int)? {
-  for group in groups {
-    prose = group.prose()
-    (_, some(rest)) = prose.cut_text("hold a small light ") else continue
-    (figures, some(_)) = rest.cut_text(" cm behind the wall's middle.") else continue
-    (up, some(behind)) = figures.cut_text(" cm up, ") else continue
-    return (try up.to_int(), try behind.to_int())
-  }
+pub fn torch_asked_for(groups: [Group]) -> (F64, F64)? {
+  (up, behind) = centimeters(groups)
+  words = "hold a small light {up} cm up, {behind} cm behind the wall's middle."
+  if groups.any(group => group.prose().contains(words)) { (up, behind) } else { none }
+}
 
-  none
+fn centimeters(groups: [Group]) -> (F64, F64) {
+  prose = groups.map(group => group.prose()).join(" ")
+  up = word_before(prose, " cm up") else panic("the torch has no height")
+  behind = word_before(prose, " cm behind the wall") else panic("the torch has no distance")
+  (number(up), number(behind))
+}
+
+fn word_before(text: Str, phrase: Str) -> Str? {
+  text[..try text.find_bytes(phrase)].cut_last(' ').1
 }
 
 // The folded model, with the torch in its place.
@@ -30,15 +35,9 @@ pub fn Room.new(take model: Folded) -> Room {
 
 // Returns where these instructions put the torch, behind this model.
 pub fn torch(instructions: [Group], model: Folded) -> Solid {
-  prose = instructions.map(group => group.prose()).join(" ")
-  behind = word_before(prose, " cm behind the wall") else panic("the torch has no distance")
-  up = word_before(prose, " cm up") else panic("the torch has no height")
+  (up, behind) = centimeters(instructions)
   (low, high) = extent(model.wall.outline())
-  vec3((low.x + high.x) / 2.0, model.table_y() - 10.0 * number(up), 10.0 * number(behind))
-}
-
-fn word_before(text: Str, phrase: Str) -> Str? {
-  text[..try text.find_bytes(phrase)].cut_last(' ').1
+  vec3((low.x + high.x) / 2.0, model.table_y() - 10.0 * up, 10.0 * behind)
 }
 
 // A head, with its neck, starts this far above the higher shoulder, and a chest ends this far
